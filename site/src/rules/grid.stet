@@ -1,0 +1,63 @@
+// The shape of the pond: an oval of six-sided cells, numbered row by row from the top left.
+
+const row_lengths = [6, 9, 12, 13, 14, 15, 14, 13, 12, 9, 6]
+
+pub const cell_count = 123
+
+pub type Cell = Int where 0 <= it < cell_count
+
+pub const middle: Cell = cell_count / 2
+
+// A place, counted from the middle of the pond. Each row is shifted half a cell from the one above
+// it, so a column is half a cell wide.
+pub data Spot { column: Int, row: Int }
+
+pub const spots: [Spot; cell_count] = lay_out_rows()
+
+// The cells next door to each cell.
+pub const neighbors: [List<Cell>; cell_count] = find_neighbors()
+
+fn lay_out_rows() -> [Spot; cell_count] {
+  var laid = [Spot { column: 0, row: 0 }; cell_count], cell = 0
+  for row, length in row_lengths {
+    for place in 0..length {
+      laid[cell] = Spot { column: 2 * place - (length - 1), row: row - row_lengths.size / 2 }
+      cell += 1
+    }
+  }
+
+  laid
+}
+
+fn find_neighbors() -> [List<Cell>; cell_count] {
+  var found = [List<Cell>(); cell_count]
+  for cell in 0..cell_count {
+    for other in 0..cell_count {
+      if steps_between(cell, other) == 1 { found[cell].push(other) }
+    }
+  }
+
+  found
+}
+
+// How many steps apart two cells are, whatever mud is in the way.
+pub fn steps_between(a: Cell, b: Cell) -> Int {
+  rows = (spots[a].row - spots[b].row).abs()
+  columns = (spots[a].column - spots[b].column).abs()
+  max(rows, (rows + columns) / 2)
+}
+
+// This is none for a spot that's ashore.
+pub fn cell_at(spot: Spot) -> Cell? { Cell.of(try spots.find(spot)) }
+
+// The cell that this one lands on when the pond is given half a turn.
+pub fn opposite(cell: Cell) -> Cell { cell_count - 1 - cell }
+
+// The pond is all one piece, since each cell but the middle one has a neighbor that's further in.
+pub const steps_from_middle = List.filled_by(cell_count, cell => steps_between(cell, middle))
+
+pub proof fn has_way_in(cell: Cell) {
+  claim 0 <= steps_from_middle[cell] <= 8
+  claim cell == middle
+    or any next in neighbors[cell] { steps_from_middle[next] < steps_from_middle[cell] }
+}
