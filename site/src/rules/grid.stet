@@ -8,6 +8,9 @@ pub type Cell = Int where 0 <= it < cell_count
 
 pub const middle: Cell = cell_count / 2
 
+// No cell is more steps than this from the middle.
+pub const radius = 8
+
 // A place, counted from the middle of the pond. Each row is shifted half a cell from the one above
 // it, so a column is half a cell wide.
 pub data Spot { column: Int, row: Int }
@@ -53,11 +56,16 @@ pub fn cell_at(spot: Spot) -> Cell? { Cell.of(try spots.find(spot)) }
 // The cell that this one lands on when the pond is given half a turn.
 pub fn opposite(cell: Cell) -> Cell { cell_count - 1 - cell }
 
-// The pond is all one piece, since each cell but the middle one has a neighbor that's further in.
 pub const steps_from_middle = List.filled_by(cell_count, cell => steps_between(cell, middle))
 
+pub const inward: List<Cell> = List.filled_by(
+  cell_count,
+  cell => neighbors[cell].min_by(next => steps_from_middle[next]) else middle,
+)
+
+// The pond is all one piece, since each cell but the middle one has a neighbor that's further in.
 pub proof fn has_way_in(cell: Cell) {
-  claim 0 <= steps_from_middle[cell] <= 8
-  claim cell == middle
-    or any next in neighbors[cell] { steps_from_middle[next] < steps_from_middle[cell] }
+  claim 0 <= steps_from_middle[cell] <= radius
+  claim neighbors[cell].has(inward[cell]) and neighbors[inward[cell]].has(cell)
+  claim cell == middle or steps_from_middle[inward[cell]] < steps_from_middle[cell]
 }
