@@ -9,6 +9,8 @@ const not_reached = 1000
 pub fn times_from(bed: Bed, starts: [Cell]) -> Times {
   require starts.size > 0
   claim every cell: Cell { routes.is_cheapest(bed, starts, cell, result[cell]) }
+  claim terminates
+  claim never panics
 
   var times = [not_reached; cell_count]
   for start in starts { times[start] = 0 }
@@ -17,6 +19,7 @@ pub fn times_from(bed: Bed, starts: [Cell]) -> Times {
   var is_upward = false
   loop {
     invariant is_on_track(bed, starts, times)
+    decreases times.sum()
 
     if not sweep(bed, starts, edit times, is_upward) { break }
     is_upward = not is_upward
@@ -45,11 +48,12 @@ spec fn is_on_track(bed: Bed, starts: [Cell], times: Times) -> Bool {
 fn sweep(bed: Bed, starts: [Cell], edit times: Times, is_upward: Bool) -> Bool {
   proved require is_on_track(bed, starts, times)
   claim is_on_track(bed, starts, times)
-  claim result or routes.has_no_shortcut(bed, times)
+  claim if result { times.sum() < (old times).sum() } else { routes.has_no_shortcut(bed, times) }
 
   var has_changed = false
   for step in 0..cell_count {
     invariant is_on_track(bed, starts, times)
+    invariant times.sum() + (if has_changed { 1 } else { 0 }) <= (old times).sum()
     invariant has_changed or every done: Cell {
       if (if is_upward { grid.opposite(done) } else { done }) < step {
         routes.is_settled(bed, times, done)

@@ -1,0 +1,114 @@
+// The pond's mud and beetles, and the two moves that change them.
+import json { Json }
+import ./grid { Cell, cell_count, neighbors }
+import ./mud { Bed }
+import ./travel
+
+pub const team_size = 3
+pub const beetle_count = 2 * team_size
+
+// A beetle can swim for this long in a turn, or to a cell next door however slow that is.
+pub const swim_seconds = 3
+
+pub type Team = gold | violet
+
+pub fn Team.other(self) -> Team {
+  if self == :gold { :violet } else { :gold }
+}
+
+// Gold's beetles come first.
+pub type Beetle = Int where 0 <= it < beetle_count
+
+pub fn team_of(beetle: Beetle) -> Team {
+  if beetle < team_size { :gold } else { :violet }
+}
+
+pub type Kind = swim | scoop
+Kind is Json
+
+pub data Move { kind: Kind, from: Cell, to: Cell }
+Move is Json
+
+pub type Pond { pub readonly bed: Bed, pub readonly beetles: [Cell; beetle_count] }
+  // There's always just enough mud to cover the bottom one scoop deep.
+  claim @bed.sum() == cell_count
+  claim are_apart(@beetles)
+
+fn are_apart(beetles: [Cell; beetle_count]) -> Bool {
+  claim result == every later in 0..beetle_count {
+    every earlier in 0..later { beetles[earlier] != beetles[later] }
+  }
+
+  for later, cell in beetles {
+    if beetles[..later].has(cell) { return false }
+  }
+
+  true
+}
+
+// A pond with a flat bottom. Every other pond is made from one of these, a move at a time.
+pub fn Pond.new(beetles: [Cell; beetle_count]) -> Pond {
+  require are_apart(beetles)
+
+  Pond { bed: mud.flat_bed, beetles }
+}
+
+pub fn Pond.cells_of(self, team: Team) -> [Cell] {
+  if team == :gold { @beetles[..team_size] } else { @beetles[team_size..] }
+}
+
+pub fn Pond.can_lift(self, cell: Cell) -> Bool {
+  @bed[cell] > mud.channel and not @beetles.has(cell)
+}
+
+pub fn Pond.can_pile(self, cell: Cell) -> Bool {
+  @bed[cell] < mud.high_bank and not @beetles.has(cell)
+}
+
+// Whether the mud and the beetles leave room for a move. Who may make it is up to the game.
+pub fn Pond.allows(self, move: Move) -> Bool {
+  is_next_door = neighbors[move.from].has(move.to)
+  match move.kind {
+    :scoop => is_next_door and @can_lift(move.from) and @can_pile(move.to)
+    :swim => @beetles.has(move.from)
+      and not @beetles.has(move.to)
+      and (is_next_door or travel.times_from(@bed, [move.from])[move.to] <= swim_seconds)
+  }
+}
+
+pub fn Pond.after(self, move: Move) -> Pond {
+  require @allows(move)
+
+  // A scoop takes one scoop of mud next door, and a swim takes one beetle. Nothing else changes.
+  claim if move.kind == :scoop {
+    result.beetles == @beetles and every cell: Cell {
+      result.bed[cell] - @bed[cell]
+        == if cell == move.to { 1 } else if cell == move.from { -1 } else { 0 }
+    }
+  }
+
+  claim if move.kind == :swim {
+    result.bed == @bed and every beetle, cell in @beetles {
+      result.beetles[beetle] == if cell == move.from { move.to } else { cell }
+    }
+  }
+
+  // No beetle is buried, either where it was or where it is now.
+  claim every cell: Cell {
+    if @beetles.has(cell) or result.beetles.has(cell) { result.bed[cell] == @bed[cell] }
+  }
+
+  var bed = @bed, beetles = @beetles
+  match move.kind {
+    :scoop => {
+      bed[move.from] -= 1
+      bed[move.to] += 1
+    }
+    :swim => {
+      swimmer = beetles.find(move.from) else panic("a swim starts at a beetle")
+      beetles[swimmer] = move.to
+    }
+  }
+
+  Pond { bed, beetles }
+}
