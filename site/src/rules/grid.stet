@@ -6,6 +6,8 @@ pub const cell_count = 123
 
 pub type Cell = Int where 0 <= it < cell_count
 
+pub const cells: List<Cell> = List.filled_by(cell_count, cell => cell)
+
 pub const middle: Cell = cell_count / 2
 
 // No cell is more steps than this from the middle.

@@ -1,0 +1,88 @@
+// Who owns each cell, and what a move is worth.
+import ./grid { Cell, cell_count }
+import ./pond { Move, Pond, Team }
+import ./routes { Times, is_cheapest }
+import ./travel
+
+// A cell that belongs to none is neutral.
+pub type Owner = Team?
+
+// A pond, together with what follows from it. The claims keep the parts from ever disagreeing.
+pub type Survey { pub readonly pond: Pond, gold_times: Times, violet_times: Times }
+  claim every cell: Cell {
+    is_cheapest(@pond.bed, @pond.cells_of(:gold), cell, @gold_times[cell])
+  }
+  claim every cell: Cell {
+    is_cheapest(@pond.bed, @pond.cells_of(:violet), cell, @violet_times[cell])
+  }
+
+pub fn Survey.new(take pond: Pond) -> Survey {
+  claim identical(result.pond, pond)
+
+  gold_times = travel.times_from(pond.bed, pond.cells_of(:gold))
+  violet_times = travel.times_from(pond.bed, pond.cells_of(:violet))
+  Survey { pond, gold_times, violet_times }
+}
+
+pub fn Survey.after(self, move: Move) -> Survey {
+  require @pond.allows(move)
+
+  Survey(@pond.after(move))
+}
+
+pub fn Survey.seconds(self, team: Team, cell: Cell) -> Int {
+  claim is_cheapest(@pond.bed, @pond.cells_of(team), cell, result)
+
+  if team == :gold { @gold_times[cell] } else { @violet_times[cell] }
+}
+
+pub fn Survey.route(self, team: Team, cell: Cell) -> List<Cell> {
+  travel.quickest_route(if team == :gold { @gold_times } else { @violet_times }, cell)
+}
+
+pub fn Survey.owner(self, cell: Cell) -> Owner {
+  claim every team: Team {
+    (result == team) == (@seconds(team, cell) < @seconds(team.other(), cell))
+  }
+
+  claim (result is none) == (@seconds(:gold, cell) == @seconds(:violet, cell))
+
+  if @gold_times[cell] < @violet_times[cell] { return :gold }
+  if @violet_times[cell] < @gold_times[cell] { return :violet }
+  none
+}
+
+pub fn Survey.held_by(self, owner: Owner) -> Int { grid.cells.count(cell => @owner(cell) == owner) }
+
+pub fn Survey.lead(self, team: Team) -> Int { @held_by(team) - @held_by(team.other()) }
+
+// The cells that have another owner in the later survey.
+pub fn Survey.changes(self, later: Survey) -> List<Cell> {
+  grid.cells.filter(cell => @owner(cell) != later.owner(cell))
+}
+
+// What the cells that change hands are worth to a team. One that's taken from the other team counts
+// twice, since it's both a loss and a gain, and one that was or becomes neutral counts once.
+pub fn Survey.swing(self, later: Survey, team: Team) -> Int {
+  claim result == later.lead(team) - @lead(team)
+
+  var swing = 0
+  for at, cell in grid.cells {
+    spec done = grid.cells[..at]
+
+    invariant swing == lead_in(later, done, team) - lead_in(self, done, team)
+
+    swing += worth(later.owner(cell), team) - worth(@owner(cell), team)
+  }
+
+  swing
+}
+
+spec fn lead_in(survey: Survey, cells: [Cell], team: Team) -> Int {
+  cells.count(cell => survey.owner(cell) == team)
+    - cells.count(cell => survey.owner(cell) == team.other())
+}
+
+fn worth(owner: Owner, team: Team) -> Int {
+  if owner is none { 0 } else if owner == team { 1 } else { -1 }
+}
