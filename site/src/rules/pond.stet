@@ -76,6 +76,18 @@ pub fn Pond.allows(self, move: Move) -> Bool {
   }
 }
 
+// The only cells where a move from this one could end, which spares a search from trying them all.
+pub fn Pond.within_reach(self, from: Cell) -> List<Cell> {
+  claim every move: Move {
+    if move.from == from and @allows(move) { result.has(move.to) }
+  }
+
+  if not @beetles.has(from) { return neighbors[from] }
+  times = travel.times_from(@bed, [from])
+  prove every cell: Cell { grid.cells[cell] == cell }
+  grid.cells.filter(to => neighbors[from].has(to) or times[to] <= swim_seconds)
+}
+
 pub fn Pond.after(self, move: Move) -> Pond {
   require @allows(move)
 

@@ -1,0 +1,104 @@
+// Whose turn it is, what they may do with it, and who has won.
+import ./grid { Cell, cell_count }
+import ./pond { Move, Pond, Team }
+import ./territory { Survey }
+
+pub const turn_count = 24
+
+pub type Game { pub readonly survey: Survey, pub readonly moves: List<Move> }
+  claim @moves.size <= turn_count
+
+pub fn Game.new(take pond: Pond) -> Game { Game { survey: Survey(pond), moves: [] } }
+
+// Violet opens, so Gold has the last word.
+pub fn Game.team_to_move(self) -> Team {
+  if @moves.size % 2 == 0 { :violet } else { :gold }
+}
+
+pub fn Game.turns_left(self) -> Int { turn_count - @moves.size }
+
+pub fn Game.is_frozen(self) -> Bool { @turns_left() == 0 }
+
+// The two cells of a scoop are left alone for a turn, or the best reply would be to put it back.
+pub fn Game.is_settling(self, cell: Cell) -> Bool {
+  last = @moves.last() else return false
+  last.kind == :scoop and (cell == last.from or cell == last.to)
+}
+
+pub fn Game.allows(self, move: Move) -> Bool {
+  if @is_frozen() or not @survey.pond.allows(move) { return false }
+  match move.kind {
+    :swim => @survey.pond.cells_of(@team_to_move()).has(move.from)
+    :scoop => @survey.owner(move.from) == @team_to_move()
+      and not @is_settling(move.from)
+      and not @is_settling(move.to)
+  }
+}
+
+pub fn Game.after(self, move: Move) -> Game {
+  require @allows(move)
+  claim result.moves == @moves + [move]
+  claim result.survey.pond == @survey.pond.after(move)
+
+  Game { survey: @survey.after(move), moves: copy @moves + [move] }
+}
+
+// The move that a person means by choosing one cell and then another.
+pub fn Game.move_between(self, from: Cell, to: Cell) -> Move {
+  Move { kind: if @survey.pond.beetles.has(from) { :swim } else { :scoop }, from, to }
+}
+
+pub fn Game.moves_from(self, from: Cell) -> List<Move> {
+  claim every move: Move { result.has(move) == (move.from == from and @allows(move)) }
+
+  ends = @survey.pond.within_reach(from)
+  var moves = List<Move>()
+  for at, to in ends {
+    invariant every move: Move {
+      moves.has(move) == (move.from == from and ends[..at].has(move.to) and @allows(move))
+    }
+
+    move = @move_between(from, to)
+    if @allows(move) { moves.push(move) }
+  }
+
+  moves
+}
+
+pub fn Game.legal_moves(self) -> List<Move> {
+  claim every move: Move { result.has(move) == @allows(move) }
+
+  var moves = List<Move>()
+  for from in 0..cell_count {
+    invariant every move: Move { moves.has(move) == (move.from < from and @allows(move)) }
+
+    moves.append(@moves_from(from))
+  }
+
+  moves
+}
+
+pub type Outcome = playing | won(Team) | drawn
+
+pub fn Game.outcome(self) -> Outcome {
+  claim (result == :playing) == (@moves.size < turn_count)
+  claim every team: Team {
+    (result == :won(team))
+      == (@is_frozen() and @survey.held_by(team) > @survey.held_by(team.other()))
+  }
+
+  if not @is_frozen() { return :playing }
+  lead = @survey.lead(:gold)
+  if lead > 0 { :won(:gold) } else if lead < 0 { :won(:violet) } else { :drawn }
+}
+
+// Plays the moves in order, and gives none if one of them breaks the rules.
+pub fn replay(take pond: Pond, moves: [Move]) -> Game? {
+  var game = Game(pond)
+  for move in moves {
+    if not game.allows(move) { return none }
+    game = game.after(move)
+  }
+
+  game
+}
