@@ -17,6 +17,12 @@ pub const radius = 8
 // it, so a column is half a cell wide.
 pub data Spot { column: Int, row: Int }
 
+// The six directions go clockwise from the right, and then round again.
+pub fn Spot.next_door(self, direction: Int) -> Spot {
+  (columns, rows) = [(2, 0), (1, 1), (-1, 1), (-2, 0), (-1, -1), (1, -1)][direction.floor_mod(6)]
+  Spot { column: @column + columns, row: @row + rows }
+}
+
 pub const spots: [Spot; cell_count] = lay_out_rows()
 
 // The cells next door to each cell.
