@@ -1,0 +1,29 @@
+import ./ponds
+
+fn play_out(number: ponds.Number, gold: Skill, violet: Skill) -> Game {
+  var game = Game(ponds.numbered(number))
+  while choose(game, if game.team_to_move() == :gold { gold } else { violet }, number)
+      is some(move) {
+    game = game.after(move)
+  }
+
+  game
+}
+
+// The last word is worth a lot, so each plays both sides of each pond.
+test "each skill outscores the one below it over a match" {
+  set_time_limit(120s)
+  (weaker, stronger) = each((Skill.dabbler, Skill.digger), (Skill.digger, Skill.schemer))
+  var lead = 0
+  for number in 1..=2 {
+    lead += play_out(number, stronger, weaker).survey.lead(:gold)
+    lead += play_out(number, weaker, stronger).survey.lead(:violet)
+  }
+
+  expect lead > 0
+}
+
+test "good play has both swims and scoops in it" {
+  moves = play_out(each(1..=3), :digger, :digger).moves
+  expect 4 <= moves.count(move => move.kind == :scoop) <= 20
+}
