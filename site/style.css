@@ -11,6 +11,7 @@
 }
 
 body { background: var(--night) }
+.game p { margin-block: 0 }
 
 .game {
   display: grid;
@@ -21,8 +22,8 @@ body { background: var(--night) }
 }
 
 .masthead { grid-area: masthead; padding: 1.25rem 1.25rem 0 }
-.masthead h1 { font-size: 1.45rem; color: #f3ead2 }
-.masthead p { margin-top: 0.4rem; color: var(--muted-foreground) }
+.masthead h1 { font-size: 1.45rem; color: #f3ead2; margin-bottom: 0.4rem }
+.masthead p { color: var(--muted-foreground) }
 
 .stage {
   grid-area: stage;
@@ -34,6 +35,26 @@ body { background: var(--night) }
 
 #pond { flex: 1 1 0; width: 100%; min-height: 0 }
 
+.gold { --team: var(--gold) }
+.violet { --team: var(--violet) }
+
+.score {
+  display: grid;
+  grid-template-columns: 1fr auto 1fr;
+  align-items: center;
+  background: #0b1514;
+}
+
+.tally { display: flex; align-items: center; gap: 0.7rem; padding: 0.6rem 1.25rem; color: var(--team) }
+.tally.violet { flex-direction: row-reverse }
+.tally strong { font: 700 2.4rem / 1 var(--font-heading); font-variant-numeric: lining-nums }
+.tally span { padding: 0.15rem 0.7rem; border-radius: 1rem; font-weight: 600; transition: all 0.3s }
+.tally.to-move span { background: var(--team); color: var(--night) }
+.countdown { display: grid; text-align: center; color: var(--ice) }
+
+.shares { grid-column: 1 / -1; display: flex; height: 6px }
+.shares div { background: var(--team, #3d7486); transition: flex-grow 1s }
+
 @media (max-width: 56rem) {
   .game { grid-template: "masthead" "stage" "notes" 1fr / minmax(0, 1fr); height: auto; min-height: 100dvh }
   .masthead { padding: 0.6rem 1rem }
@@ -44,4 +65,8 @@ body { background: var(--night) }
 /* The canvas is taller than it's wide here, so the picture stands the pond on end. */
 @media (max-width: 36rem) {
   #pond { height: 150vw }
+  .tally { gap: 0.25rem; padding: 0.4rem 0.6rem }
+  .tally strong { font-size: 1.7rem }
+  .tally span { padding: 0.1rem 0.45rem; font-size: 0.75rem }
+  .countdown { font-size: 0.75rem }
 }

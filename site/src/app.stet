@@ -1,4 +1,5 @@
 import ./views/board { Board }
+import ./views/score { Score }
 
 view Page() {
   <main class="game dark">
@@ -9,6 +10,7 @@ view Page() {
       </p>
     </header>
     <div class="stage">
+      <Score/>
       <Board/>
     </div>
   </main>

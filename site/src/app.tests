@@ -1,14 +1,10 @@
 import test_tabs
-import ./helpers { mud_shown, open_pond }
-import ./rules/grid
+import ./helpers { expect_shows, open_pond }
 import ./rules/ponds
+import ./rules/territory { Survey }
 
 with test_tabs
 
-test "each channel and bank is drawn where it is" {
-  tab = open_pond()
-  pond = ponds.numbered(1)
-  for cell in grid.cells {
-    if not pond.beetles.has(cell) { expect mud_shown(tab, cell) == pond.bed[cell] }
-  }
+test "the picture and the score show the pond as it is" {
+  expect_shows(open_pond(), Survey(ponds.numbered(1)))
 }

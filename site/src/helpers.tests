@@ -1,6 +1,7 @@
 // Steps and questions that the page tests share.
 import test_tabs { BrowserTab, TestColor, css, open_blank_tab, wait }
 import ./rules/grid { Cell }
+import ./rules/territory { Owner, Survey }
 
 pub const canvas = css("#pond")
 
@@ -28,12 +29,49 @@ pub fn color_of(tab: BrowserTab, cell: Cell) -> TestColor {
   tab.color_at(canvas, x, y)
 }
 
-// How many scoops a cell looks to have: a channel is nearly black, and a bank is brown or tan.
+// How many scoops a cell looks to have: a channel is dark, and a bank is brown or tan.
 pub fn mud_shown(tab: BrowserTab, cell: Cell) -> Int {
   color = color_of(tab, cell)
   if color.r > color.g > color.b {
     return if color.r > 170 { 3 } else { 2 }
   }
 
-  if color.g < 60 { 0 } else { 1 }
+  if color.g < 65 { 0 } else { 1 }
+}
+
+// Whose a cell of water looks to be, by its tint.
+pub fn owner_shown(tab: BrowserTab, cell: Cell) -> Owner {
+  color = color_of(tab, cell)
+  least_red = if mud_shown(tab, cell) == 0 { 12 } else { 40 }
+  if color.r < least_red { none } else if 2 * color.b > 3 * color.g { :violet } else { :gold }
+}
+
+// Whose beetle is in a cell, if there's one. Only a shell is this bright, beside its dark seam.
+pub fn beetle_shown(tab: BrowserTab, cell: Cell) -> Owner {
+  (x, y) = pixel_of(tab, cell)
+  for (right, down) in [(4.0, 0.0), (0.0, 4.0), (-4.0, 0.0), (0.0, -4.0)] {
+    color = tab.color_at(canvas, x + right, y + down)
+    if color.r > 210 and color.b < 120 { return :gold }
+    if color.b > 210 and color.g < 180 { return :violet }
+  }
+
+  none
+}
+
+// Reads back every cell of the picture, and the score.
+pub fn expect_shows(tab: BrowserTab, survey: Survey) {
+  for cell in grid.cells {
+    if survey.pond.beetles.has(cell) {
+      expect (cell, beetle_shown(tab, cell)) == (cell, survey.owner(cell))
+      continue
+    }
+
+    expect (cell, mud_shown(tab, cell)) == (cell, survey.pond.bed[cell])
+    if survey.pond.bed[cell] < 2 {
+      expect (cell, owner_shown(tab, cell)) == (cell, survey.owner(cell))
+    }
+  }
+
+  expect tab.texts(css(".tally strong")) == ["{survey.held_by(:gold)}", "{survey.held_by(:violet)}"]
+  expect tab.texts(css(".countdown small")) == ["{survey.held_by(none)} neutral"]
 }

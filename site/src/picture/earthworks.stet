@@ -6,9 +6,9 @@ import ./layout { Point, center_of }
 
 pub fn draw_channels(pen: Pen, depths: [F64], seconds: F64) {
   sizes = depths.map(depth => (1.0 - depth).clamp(0.0, 1.0))
-  draw_layer(pen, sizes, 0.43, "#04202e55")
-  draw_layer(pen, sizes, 0.35, "#062a41")
-  draw_layer(pen, sizes, 0.25, "#041e34")
+  draw_layer(pen, sizes, 0.43, "#021a3060")
+  draw_layer(pen, sizes, 0.35, "#021a3080")
+  draw_layer(pen, sizes, 0.25, "#021a3040")
   for cell in grid.cells {
     if sizes[cell] > 0.9 { draw_eddy(pen, cell, seconds) }
   }
@@ -19,17 +19,25 @@ pub fn draw_banks(pen: Pen, depths: [F64]) {
   draw_layer(pen, sizes, 0.43, "#c9b48a33")
   draw_layer(pen, sizes, 0.33, "#453a2a")
   for cell in grid.cells {
-    draw_clods(pen, cell, sizes[cell], 16, 30.0)
-    draw_clods(pen, cell, (depths[cell] - 2.0).clamp(0.0, 1.0), 8, 62.0)
+    at = center_of(cell)
+    for next in neighbors[cell] {
+      if next > cell {
+        draw_clods(pen, at.toward(center_of(next), 0.5), min(sizes[cell], sizes[next]), 9, 27.0)
+      }
+    }
+
+    draw_clods(pen, at, sizes[cell], 16, 30.0)
+    draw_clods(pen, at, (depths[cell] - 2.0).clamp(0.0, 1.0), 8, 62.0)
   }
 }
 
 // The clods spiral in toward the top of the heap, where they're drier and paler.
-fn draw_clods(pen: Pen, cell: Cell, size: F64, count: Int, least_lightness: F64) {
+fn draw_clods(pen: Pen, top: Point, size: F64, count: Int, least_lightness: F64) {
   if size == 0.0 { return }
+  twist = 3.0 * top.x + 7.0 * top.y
   for clod in reverse 0..count {
-    at = center_of(cell).along(F64(cell) + 2.4 * F64(clod), 0.078 * F64(clod).sqrt() * size)
-    radius = (0.115 + 0.025 * F64(cell + 5 * clod).sin()) * size
+    at = top.along(twist + 2.4 * F64(clod), 0.078 * F64(clod).sqrt() * size)
+    radius = (0.115 + 0.025 * (twist + 5.0 * F64(clod)).sin()) * size
     lightness = least_lightness + F64(count - clod)
     brush.disk(pen, at.shifted(0.01, 0.03), radius, "#20160c88")
     brush.disk(pen, at, radius, "hsl(36 27% {lightness}%)")
