@@ -33,7 +33,8 @@ body { background: var(--night) }
   background: var(--night);
 }
 
-#pond { flex: 1 1 0; width: 100%; min-height: 0 }
+#pond { flex: 1 1 0; width: 100%; min-height: 0; touch-action: pinch-zoom; user-select: none }
+#pond.playable { cursor: pointer }
 
 .gold { --team: var(--gold) }
 .violet { --team: var(--violet) }
@@ -55,11 +56,18 @@ body { background: var(--night) }
 .shares { grid-column: 1 / -1; display: flex; height: 6px }
 .shares div { background: var(--team, #3d7486); transition: flex-grow 1s }
 
+/* Its height is fixed, or a longer sentence would resize the pond under the pointer. */
+.caption { display: grid; align-content: center; height: 4.25rem; padding: 0 0.75rem; text-align: center; background: #0b1514 }
+.news { color: var(--muted-foreground) }
+.prompt { font-size: 1rem; font-weight: 600; line-height: 1.25 }
+
 @media (max-width: 56rem) {
   .game { grid-template: "masthead" "stage" "notes" 1fr / minmax(0, 1fr); height: auto; min-height: 100dvh }
   .masthead { padding: 0.6rem 1rem }
   .masthead h1 { font-size: 1.15rem }
-  #pond { flex: none; height: min(66vw, 85svh) }
+
+  /* The page scrolls here, and the pond fills most of it, so a swipe up or down has to scroll. */
+  #pond { flex: none; height: min(66vw, 85svh); touch-action: pan-y pinch-zoom }
 }
 
 /* The canvas is taller than it's wide here, so the picture stands the pond on end. */
@@ -68,5 +76,6 @@ body { background: var(--night) }
   .tally { gap: 0.25rem; padding: 0.4rem 0.6rem }
   .tally strong { font-size: 1.7rem }
   .tally span { padding: 0.1rem 0.45rem; font-size: 0.75rem }
-  .countdown { font-size: 0.75rem }
+  .countdown, .news { font-size: 0.75rem }
+  .prompt { font-size: 0.875rem }
 }

@@ -1,4 +1,5 @@
 import ./views/board { Board }
+import ./views/caption { Caption }
 import ./views/score { Score }
 
 view Page() {
@@ -12,6 +13,7 @@ view Page() {
     <div class="stage">
       <Score/>
       <Board/>
+      <Caption/>
     </div>
   </main>
 }

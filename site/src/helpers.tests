@@ -1,6 +1,9 @@
 // Steps and questions that the page tests share.
 import test_tabs { BrowserTab, TestColor, css, open_blank_tab, wait }
+import ./rules/game { Game }
 import ./rules/grid { Cell }
+import ./rules/pond { Move }
+import ./rules/ponds
 import ./rules/territory { Owner, Survey }
 
 pub const canvas = css("#pond")
@@ -74,4 +77,33 @@ pub fn expect_shows(tab: BrowserTab, survey: Survey) {
 
   expect tab.texts(css(".tally strong")) == ["{survey.held_by(:gold)}", "{survey.held_by(:violet)}"]
   expect tab.texts(css(".countdown small")) == ["{survey.held_by(none)} neutral"]
+}
+
+pub fn point_at_cell(tab: BrowserTab, cell: Cell) {
+  (x, y) = pixel_of(tab, cell)
+  tab.point_at(canvas, x, y)
+}
+
+pub fn click_cells(tab: BrowserTab, cells: [Cell]) {
+  for cell in cells {
+    point_at_cell(tab, cell)
+    tab.pointer_down()
+    tab.pointer_up()
+  }
+}
+
+pub fn text_of(tab: BrowserTab, selector: Str) -> Text { tab.texts(css(selector)).join(" | ") }
+
+pub fn turns_left(tab: BrowserTab) -> Int {
+  text = text_of(tab, ".countdown strong")
+  if text == "Frozen" {
+    0
+  } else {
+    text.cut(' ').0.to_int() else panic("the countdown has no number")
+  }
+}
+
+// The game in pond 1 after these moves.
+pub fn first_pond(moves: [Move]) -> Game {
+  game.replay(ponds.numbered(1), moves) else panic("a move is illegal")
 }

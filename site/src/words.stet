@@ -1,7 +1,58 @@
 // The page's sentences.
-import ./rules/pond { Team }
+import ./rules/game { Game }
+import ./rules/grid { Cell }
+import ./rules/mud
+import ./rules/pond { Kind, Team }
+import ./rules/story { Turn }
 
 pub table team_name(team: Team) -> Str {
   :gold   => "Gold"
   :violet => "Violet"
+}
+
+pub fn signed(number: Int) -> Text {
+  if number > 0 { "+{number}" } else if number < 0 { "−{-number}" } else { "0" }
+}
+
+pub fn your_turn(team: Team) -> Text {
+  "{team_name(team)} to move. Pick a beetle to swim, or a cell of your water to dig."
+}
+
+pub table where_to(kind: Kind) -> Str {
+  :swim  => "Swim where? Each number is what that adds to your lead."
+  :scoop => "Pile it where? Each number is what that adds to your lead."
+}
+
+// Why no move starts in this cell.
+pub fn refusal(game: Game, cell: Cell) -> Text {
+  pond = game.survey.pond
+  owner = game.survey.owner(cell) else return "That cell is neutral. You can only dig your own."
+  if owner != game.team_to_move() {
+    if pond.beetles.has(cell) { return "That beetle is {team_name(owner)}'s." }
+    return "That cell is {team_name(owner)}'s. You can only dig your own."
+  }
+
+  if pond.beetles.has(cell) { return "That beetle has no free cell to swim to." }
+  if pond.bed[cell] == mud.channel { return "That's a channel, with no mud left to lift." }
+  if game.is_settling(cell) {
+    return "That mud was just moved, and needs a turn to settle."
+  }
+
+  "There's nowhere next door to pile that mud."
+}
+
+pub fn forecast(turn: Turn) -> Text {
+  totals = Team.all.map(
+    team => "{team_name(team)} {turn.before.held_by(team)} → {turn.after.held_by(team)}"
+  )
+  "With this {turn.move.kind.name}: {totals.join(", ")}."
+}
+
+pub fn news(turn: Turn) -> Text {
+  deed = if turn.move.kind == :swim { "swam" } else { "moved a scoop of mud" }
+  "{team_name(turn.team)} {deed}, and {cells(turn.changes().size)} changed hands."
+}
+
+pub fn cells(count: Int) -> Text {
+  if count == 0 { "no cells" } else { count.with_noun("cell", "cells") }
 }

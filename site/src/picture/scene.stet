@@ -12,7 +12,7 @@ import ./shore
 import ./territories
 
 // The shore takes thousands of strokes, so it's drawn on a canvas of its own and copied from there.
-pub type Easel { pen: Pen, backdrop: Pen, frame: Frame, density: F64 }
+pub type Easel { pub readonly pen: Pen, backdrop: Pen, frame: Frame, density: F64 }
 
 pub fn easel_for(canvas: HTMLCanvasElement) -> Easel? {
   pen = try canvas.get_context("2d")

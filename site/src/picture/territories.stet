@@ -13,10 +13,10 @@ pub fn draw_water(pen: Pen, team: Team, outline: Outline) {
   pen.save()
   pen.clip()
   trace_border(pen, outline)
-  for width in [1.5, 1.2, 0.9, 0.65, 0.4, 0.2] {
-    brush.stroke(pen, team_color(team, opacity: 0.045), width)
-  }
-
+  matrix = pen.get_transform()
+  pen.shadow_blur = 0.6 * matrix.a.hypot(matrix.b)  // A blur is measured in the canvas's pixels.
+  pen.shadow_color = team_color(team)
+  brush.stroke(pen, team_color(team), 0.08)
   pen.restore()
 }
 

@@ -1,10 +1,30 @@
-// The canvas that the pond is drawn on.
+// The canvas that the pond is drawn on, and played on.
 import browser
+import ../hand
+import ../picture/brush { Pen }
+import ../picture/layout { Frame }
+import ../picture/marks
 import ../picture/scene
 import ../play
+import ../rules/grid { Cell }
 
 pub view Board() {
-  <canvas id="pond" role="img" aria-label="The pond" on.mount={await animate(element)}></canvas>
+  <canvas
+    id="pond"
+    role="img"
+    aria-label="The pond"
+    class.playable={play.is_persons_turn and hand.pointed is not none}
+    on.mount={await animate(element)}
+    on.pointerdown={if event.button == 0 { hand.press_on(cell_under(event), event.id) }}
+    on.pointermove={hand.point_at(cell_under(event))}
+    on.pointerup={hand.release_on(cell_under(event), event.id)}
+    on.pointerleave={hand.point_at(none)}
+    on.pointercancel={hand.let_go()}
+  ></canvas>
+}
+
+fn cell_under(event: PointerEvent) -> Cell? {
+  Frame { width: event.width, height: event.height }.cell_at(event.x, event.y)
 }
 
 fn animate(canvas: HTMLCanvasElement) {
@@ -13,5 +33,21 @@ fn animate(canvas: HTMLCanvasElement) {
     _ = await Window.next_frame()
     easel.fit()
     easel.draw(play.current)
+    draw_marks(easel.pen)
   }
+}
+
+fn draw_marks(pen: Pen) {
+  if play.turns.last() is some(last) {
+    marks.draw_arrow(pen, last.move, color: brush.team_color(last.team))
+  }
+
+  if hand.pointed is some(cell) { marks.draw_cursor(pen, cell) }
+  if hand.held is some(cell) { marks.draw_held(pen, cell) }
+  if hand.preview is some(turn) {
+    marks.draw_changes(pen, turn)
+    marks.draw_arrow(pen, turn.move)
+  }
+
+  for option in hand.options { marks.draw_option(pen, option) }
 }

@@ -1,0 +1,95 @@
+// In pond 1, Gold's beetles are in cells 29, 57 and 86, and Violet's in 36, 65 and 93.
+import test_tabs { css, wait }
+import ./helpers {
+  canvas, click_cells, color_of, expect_shows, first_pond, open_pond, pixel_of, point_at_cell,
+  text_of, turns_left,
+}
+import ./rules/grid
+import ./rules/pond { scoop, swim }
+
+with test_tabs
+
+const violet_to_move = "Violet to move. Pick a beetle to swim, or a cell of your water to dig."
+
+test "two clicks make a scoop or a swim" {
+  tab = open_pond()
+  click_cells(tab, [62, 47, 57, 58])
+  wait(3s)
+  expect_shows(tab, first_pond([scoop(62, 47), swim(57, 58)]).survey)
+  expect turns_left(tab) == 22 and text_of(tab, ".prompt") == violet_to_move
+}
+
+test "a drag shows the cells that would change hands, and then they do" {
+  tab = open_pond()
+  (before, after) = (first_pond([]).survey, first_pond([swim(65, 64)]).survey)
+  point_at_cell(tab, 65)
+  tab.pointer_down()
+  point_at_cell(tab, 64)
+  wait(1s)
+  expect text_of(tab, ".prompt")
+    == "With this swim: Gold 59 → {after.held_by(:gold)}, Violet 59 → {after.held_by(:violet)}."
+  won = grid.cells.filter(cell => before.owner(cell) != :violet and after.owner(cell) == :violet)
+  expect won.size > 0
+  expect grid.cells.filter(cell => before.owner(cell) != :violet and color_of(tab, cell).b > 200)
+    == won
+
+  tab.pointer_up()
+  wait(3s)
+  expect_shows(tab, after)
+  expect text_of(tab, ".news")
+    == "Violet swam, and {before.changes(after).size} cells changed hands."
+}
+
+test "a second click puts the mud back, and so does a click on the shore" {
+  tab = open_pond()
+  click_cells(tab, [63])
+  expect text_of(tab, ".prompt").starts_with("Pile it where?")
+  click_cells(tab, [63])
+  expect text_of(tab, ".prompt") == violet_to_move
+
+  click_cells(tab, [63])
+  tab.point_at(canvas, 5.0, 5.0)
+  tab.pointer_down()
+  tab.pointer_up()
+  expect text_of(tab, ".prompt") == violet_to_move and turns_left(tab) == 24
+}
+
+test "a cell that can't be played says why" {
+  tab = open_pond()
+  for (cell, reason) in [
+    (57, "That beetle is Gold's."),
+    (58, "That cell is Gold's. You can only dig your own."),
+    (61, "That cell is neutral. You can only dig your own."),
+    (104, "That's a channel, with no mud left to lift."),
+  ] {
+    click_cells(tab, [cell])
+    expect text_of(tab, ".prompt") == reason
+  }
+
+  expect turns_left(tab) == 24
+}
+
+test "a touch that's interrupted makes no move" {
+  tab = open_pond()
+  (from, to) = (pixel_of(tab, 65), pixel_of(tab, 64))
+  tab.finger_down(canvas, from.0, from.1)
+  tab.finger_move(canvas, to.0, to.1)
+  expect text_of(tab, ".prompt").starts_with("With this swim")
+  tab.cancel_touch()
+  expect text_of(tab, ".prompt") == violet_to_move and turns_left(tab) == 24
+}
+
+test "on a phone the pond stands on end, and two taps make a move" {
+  tab = open_pond()
+  tab.resize(390, 800, pixel_ratio: 2.0)
+  wait(1s)
+  for cell in [63, 62] {
+    (x, y) = pixel_of(tab, cell)
+    tab.finger_down(canvas, x, y)
+    tab.finger_up()
+  }
+
+  wait(3s)
+  expect_shows(tab, first_pond([scoop(63, 62)]).survey)
+  expect not tab.overflows_horizontally(css("html"))
+}

@@ -1,0 +1,69 @@
+// What's drawn over the pond to help with a move.
+import browser
+import ../rules/grid { Cell }
+import ../rules/pond { Move }
+import ../rules/search { Rated }
+import ../rules/story { Turn }
+import ../words
+import ./brush { Pen, team_color }
+import ./layout { Point, center_of }
+
+const ink = "#0b1514"
+const paper = "#f6fbf4"
+
+pub fn draw_cursor(pen: Pen, cell: Cell) {
+  pen.begin_path()
+  brush.trace_cell(pen, cell, size: 0.9)
+  brush.stroke(pen, "#ffffffaa", 0.035)
+}
+
+pub fn draw_held(pen: Pen, cell: Cell) { brush.ring(pen, center_of(cell), 0.47, paper, 0.06) }
+
+// A place where the move could end, with what it would add to the lead.
+pub fn draw_option(pen: Pen, option: Rated) {
+  color = if option.swing > 0 { paper } else if option.swing < 0 { "#ffab9c" } else { "#9db8bf" }
+  draw_tag(pen, center_of(option.move.to), words.signed(option.swing), color)
+}
+
+// Puts a token in each cell that would change hands, in its new owner's color.
+pub fn draw_changes(pen: Pen, turn: Turn) {
+  for cell in turn.changes() {
+    pen.begin_path()
+    brush.trace_cell(pen, cell, size: 0.62)
+    brush.fill(
+      pen,
+      turn.after.owner(cell).map(team => team_color(team, opacity: 0.85)) else "#175468dd",
+    )
+    brush.stroke(pen, "#ffffffcc", 0.025)
+  }
+}
+
+pub fn draw_arrow(pen: Pen, move: Move, color: Str = paper) {
+  (from, to) = (center_of(move.from), center_of(move.to))
+  angle = from.angle_to(to)
+  tip = to.along(angle, -0.3)
+  pen.begin_path()
+  brush.trace(pen, [from.along(angle, 0.25), tip])
+  brush.trace(pen, [tip.along(angle + 0.65, -0.17), tip, tip.along(angle - 0.65, -0.17)])
+  brush.stroke(pen, ink, 0.11)
+  brush.stroke(pen, color, 0.055)
+}
+
+fn draw_tag(pen: Pen, at: Point, text: Str, color: Str) {
+  matrix = pen.get_transform()
+
+  // The text stays upright when the pond is stood on end.
+  brush.placed(pen, at, -matrix.b.atan2(matrix.a), () => {
+    // Browsers round very small font sizes, so this is drawn large and scaled down.
+    pen.scale(0.01, 0.01)
+    pen.font = "700 27px system-ui, sans-serif"
+    width = max(40.0, pen.measure_text(text).width + 16.0)
+    pen.begin_path()
+    pen.round_rect(-width / 2.0, -20, width, 40, 20)
+    brush.stroke(pen, ink, 5.0)
+    brush.fill(pen, color)
+    pen.text_align = :center
+    pen.fill_style = ink
+    pen.fill_text(text, 0, 10)
+  })
+}

@@ -1,0 +1,24 @@
+// The two lines under the pond: what just happened, and what to do next.
+import ../hand
+import ../play
+import ../words
+
+pub view Caption() {
+  <div class="caption" role="status">
+    <p class="news">
+      {
+        play.turns.last().map(turn => words.news(turn))
+          else "Violet opens, and Gold has the last word."
+      }
+    </p>
+    <p class="prompt">{prompt()}</p>
+  </div>
+}
+
+fn prompt() -> Text {
+  if hand.preview is some(turn) { return words.forecast(turn) }
+  if hand.options.first() is some(option) { return words.where_to(option.move.kind) }
+  if hand.chosen is some(cell) { return words.refusal(play.current, cell) }
+  if play.current.is_frozen() { return "The pond has frozen." }
+  words.your_turn(play.current.team_to_move())
+}
