@@ -11,9 +11,9 @@ pub const canvas = css("#pond")
 // Few frames make a test quick.
 pub fn open_pond() -> BrowserTab {
   tab = open_blank_tab()
-  tab.set_frame_rate(4)
+  tab.set_frame_rate(2)
   tab.visit("/")
-  wait(1s)
+  wait(3s)
   tab
 }
 

@@ -4,14 +4,11 @@ import ../rules/grid { Cell, neighbors }
 import ./brush { Pen }
 import ./layout { Point, center_of }
 
-pub fn draw_channels(pen: Pen, depths: [F64], seconds: F64) {
+pub fn draw_channels(pen: Pen, depths: [F64]) {
   sizes = depths.map(depth => (1.0 - depth).clamp(0.0, 1.0))
   draw_layer(pen, sizes, 0.43, "#021a3060")
   draw_layer(pen, sizes, 0.35, "#021a3080")
   draw_layer(pen, sizes, 0.25, "#021a3040")
-  for cell in grid.cells {
-    if sizes[cell] > 0.9 { draw_eddy(pen, cell, seconds) }
-  }
 }
 
 pub fn draw_banks(pen: Pen, depths: [F64]) {
@@ -32,7 +29,7 @@ pub fn draw_banks(pen: Pen, depths: [F64]) {
 }
 
 // The clods spiral in toward the top of the heap, where they're drier and paler.
-fn draw_clods(pen: Pen, top: Point, size: F64, count: Int, least_lightness: F64) {
+pub fn draw_clods(pen: Pen, top: Point, size: F64, count: Int, least_lightness: F64) {
   if size == 0.0 { return }
   twist = 3.0 * top.x + 7.0 * top.y
   for clod in reverse 0..count {
@@ -79,15 +76,5 @@ fn trace_plugs(pen: Pen, sizes: [F64], cell: Cell, next: Cell) {
       corner = center_of(cell).toward(center_of(next), 0.5).toward(center_of(third), 1.0 / 3.0)
       brush.trace_circle(pen, corner, 0.4 * sizes[cell] * sizes[next] * sizes[third])
     }
-  }
-}
-
-fn draw_eddy(pen: Pen, cell: Cell, seconds: F64) {
-  at = center_of(cell)
-  for radius in [0.09, 0.2] {
-    start = F64(cell) + radius * 30.0 + seconds * 0.2 / radius
-    pen.begin_path()
-    pen.arc(at.x, at.y, radius, start, start + 2.4)
-    brush.stroke(pen, "#6fd3ff77", 0.025)
   }
 }

@@ -1,60 +1,71 @@
 // Puts the whole picture together, from the bottom up.
 import browser
-import ../rules/game { Game }
-import ../rules/grid
 import ../rules/pond { Team }
 import ./beetle
 import ./borders
 import ./brush { Pen }
 import ./earthworks
-import ./layout { Frame, Point, center_of }
+import ./layout { Frame }
+import ./motion { Motion }
 import ./shore
+import ./surface
 import ./territories
 
-// The shore takes thousands of strokes, so it's drawn on a canvas of its own and copied from there.
-pub type Easel { pub readonly pen: Pen, backdrop: Pen, frame: Frame, density: F64 }
+// The lower layers take thousands of strokes and seldom change, so each is kept on a canvas of its
+// own. `backdrop` has the shore, and `ground` has that with the territories and the mud on top.
+pub type Easel {
+  pub readonly pen: Pen,
+  backdrop: Pen,
+  ground: Pen,
+  size: (Frame, F64)? = none,
+  ground_shows: Motion? = none,
+}
 
 pub fn easel_for(canvas: HTMLCanvasElement) -> Easel? {
-  pen = try canvas.get_context("2d")
-  backdrop = try document.create_element("canvas").get_context("2d")
-  Easel { pen, backdrop, frame: Frame { width: 0.0, height: 0.0 }, density: 0.0 }
-}
-
-// Follows the canvas's size on the page, and the screen's density.
-pub fn Easel.fit(edit self) {
-  frame = Frame { width: F64(@pen.canvas.client_width), height: F64(@pen.canvas.client_height) }
-  density = window.device_pixel_ratio
-  if frame == @frame and density == @density { return }
-  @frame = frame
-  @density = density
-  brush.fit(@pen, frame, density)
-  brush.fit(@backdrop, frame, density)
-  shore.draw(@backdrop)
-}
-
-pub fn Easel.draw(self, game: Game) {
-  @draw_backdrop()
-  depths = game.survey.pond.bed.map(scoops => F64(scoops))
-  outlines = Team.all.map(
-    team => borders.outline(grid.cells.map(cell => if game.survey.owner(cell) == team {
-      1.0
-    } else {
-      0.0
-    }))
-  )
-  for team in Team.all { territories.draw_water(@pen, team, outlines[Int(team)]) }
-  earthworks.draw_channels(@pen, depths, 0.0)
-  earthworks.draw_banks(@pen, depths)
-  for team in Team.all { territories.draw_border(@pen, team, outlines[Int(team)]) }
-  for index, cell in game.survey.pond.beetles {
-    at = center_of(cell)
-    beetle.draw(@pen, pond.team_of(index), at, at.angle_to(Point {}), 0.0)
+  Easel {
+    pen: try canvas.get_context("2d"),
+    backdrop: try document.create_element("canvas").get_context("2d"),
+    ground: try document.create_element("canvas").get_context("2d"),
   }
 }
 
-fn Easel.draw_backdrop(self) {
-  @pen.save()
-  @pen.reset_transform()
-  @pen.draw_image(@backdrop.canvas, 0, 0)
-  @pen.restore()
+// `seconds` is the clock for the things that never stop, such as eddies and legs.
+pub fn Easel.draw(edit self, motion: Motion, seconds: F64) {
+  @fit()
+  if not (@ground_shows is some(shown) and shown.has_same_ground(motion)) { @draw_ground(motion) }
+  cover(@pen, @ground)
+  surface.draw(@pen, motion, seconds)
+  for index, swimmer in motion.swimmers {
+    sway = (1.3 * seconds + 2.0 * F64(index)).sin()
+    stroke = if swimmer.is_moving { (28.0 * seconds).sin() } else { 0.5 * sway }
+    beetle.draw(@pen, pond.team_of(index), swimmer.at, swimmer.heading + 0.08 * sway, stroke)
+  }
+}
+
+// Follows the canvas's size on the page, and the screen's density.
+fn Easel.fit(edit self) {
+  frame = Frame { width: F64(@pen.canvas.client_width), height: F64(@pen.canvas.client_height) }
+  density = window.device_pixel_ratio
+  if @size == (frame, density) { return }
+  @size = (frame, density)
+  for layer in [@pen, @backdrop, @ground] { brush.fit(layer, frame, density) }
+  shore.draw(@backdrop)
+  @ground_shows = none
+}
+
+fn Easel.draw_ground(edit self, motion: Motion) {
+  outlines = Team.all.map(team => (team, borders.outline(motion.shares(team))))
+  cover(@ground, @backdrop)
+  for (team, outline) in outlines { territories.draw_water(@ground, team, outline) }
+  earthworks.draw_channels(@ground, motion.depths)
+  earthworks.draw_banks(@ground, motion.depths)
+  for (team, outline) in outlines { territories.draw_border(@ground, team, outline) }
+  @ground_shows = motion
+}
+
+fn cover(pen: Pen, layer: Pen) {
+  pen.save()
+  pen.reset_transform()
+  pen.draw_image(layer.canvas, 0, 0)
+  pen.restore()
 }

@@ -83,6 +83,6 @@ spec fn lead_in(survey: Survey, cells: [Cell], team: Team) -> Int {
     - cells.count(cell => survey.owner(cell) == team.other())
 }
 
-fn worth(owner: Owner, team: Team) -> Int {
+pub fn worth(owner: Owner, team: Team) -> Int {
   if owner is none { 0 } else if owner == team { 1 } else { -1 }
 }

@@ -4,6 +4,7 @@ import ../hand
 import ../picture/brush { Pen }
 import ../picture/layout { Frame }
 import ../picture/marks
+import ../picture/motion { Motion }
 import ../picture/scene
 import ../play
 import ../rules/grid { Cell }
@@ -29,10 +30,16 @@ fn cell_under(event: PointerEvent) -> Cell? {
 
 fn animate(canvas: HTMLCanvasElement) {
   var easel = scene.easel_for(canvas) else return
+  var motion = Motion(play.current)
+  var last_frame = await Window.next_frame()
   loop {
-    _ = await Window.next_frame()
-    easel.fit()
-    easel.draw(play.current)
+    now = await Window.next_frame()
+
+    // For someone who wants less motion, each change is over within one frame.
+    is_still = Window.matches_media("(prefers-reduced-motion: reduce)")
+    motion.advance(play.current, if is_still { 60.0 } else { (now - last_frame) / 1000.0 })
+    last_frame = now
+    easel.draw(motion, if is_still { 0.0 } else { now / 1000.0 })
     draw_marks(easel.pen)
   }
 }
