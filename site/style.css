@@ -61,6 +61,20 @@ body { background: var(--night) }
 .news { color: var(--muted-foreground) }
 .prompt { font-size: 1rem; font-weight: 600; line-height: 1.25 }
 
+.notes {
+  grid-area: notes;
+  display: flex;
+  flex-direction: column;
+  gap: 1.25rem;
+  padding: 1.25rem;
+  overflow-y: auto;
+}
+
+.controls { display: grid; gap: 0.5rem; margin-top: auto; --gap: 0.4rem }
+.controls button { flex: auto }
+.matchup { color: var(--muted-foreground); font-size: 0.8rem }
+.rivals { display: grid; gap: 0.6rem }
+
 @media (max-width: 56rem) {
   .game { grid-template: "masthead" "stage" "notes" 1fr / minmax(0, 1fr); height: auto; min-height: 100dvh }
   .masthead { padding: 0.6rem 1rem }

@@ -1,6 +1,10 @@
+import ./play
 import ./views/board { Board }
 import ./views/caption { Caption }
+import ./views/new_game { NewGame }
 import ./views/score { Score }
+
+var is_setting_up = false
 
 view Page() {
   <main class="game dark">
@@ -15,5 +19,16 @@ view Page() {
       <Board/>
       <Caption/>
     </div>
+    <aside class="notes">
+      <footer class="controls">
+        <p class="matchup">
+          "Pond {play.settings.pond} · {play.settings.rival.title} plays Violet"
+        </p>
+        <div class="row">
+          <button on.click={@is_setting_up = true}>"New game"</button>
+        </div>
+      </footer>
+    </aside>
+    if @is_setting_up { <NewGame on.close={@is_setting_up = false}/> }
   </main>
 }

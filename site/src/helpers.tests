@@ -9,10 +9,24 @@ import ./rules/territory { Owner, Survey }
 pub const canvas = css("#pond")
 
 // Few frames make a test quick.
-pub fn open_pond() -> BrowserTab {
+pub fn open_page() -> BrowserTab {
   tab = open_blank_tab()
   tab.set_frame_rate(2)
   tab.visit("/")
+  tab
+}
+
+pub fn start_game(tab: BrowserTab, rival: Str, number: Int) {
+  tab.click("New game")
+  tab.click(rival)
+  tab.type("Pond number", "{number}")
+  tab.click("Dive in")
+}
+
+// Pond 1 with two people, so that a test makes every move.
+pub fn open_pond() -> BrowserTab {
+  tab = open_page()
+  start_game(tab, "A friend", 1)
   wait(3s)
   tab
 }

@@ -16,6 +16,7 @@ pub view Caption() {
 }
 
 fn prompt() -> Text {
+  if play.is_computers_turn { return "{play.settings.rival.title} is sizing up the mud…" }
   if hand.preview is some(turn) { return words.forecast(turn) }
   if hand.options.first() is some(option) { return words.where_to(option.move.kind) }
   if hand.chosen is some(cell) { return words.refusal(play.current, cell) }

@@ -1,0 +1,58 @@
+import test_tabs { wait }
+import ./helpers {
+  click_cells, expect_shows, first_pond, open_page, start_game, text_of, turns_left,
+}
+import ./rules/opponent { Skill }
+import ./rules/pond { swim }
+
+with test_tabs
+
+fn after_reply(position: Game, skill: Skill) -> Game {
+  position.after(opponent.choose(position, skill, 1) else panic("there's no move"))
+}
+
+test "the Digger opens, and answers each move once" {
+  tab = open_page()
+  expect text_of(tab, ".prompt") == "The Digger is sizing up the mud…"
+  wait(5s)
+  expect turns_left(tab) == 23
+  click_cells(tab, [57, 58])
+  wait(6s)
+  expect turns_left(tab) == 21
+  expect_shows(
+    tab,
+    after_reply(after_reply(first_pond([]), :digger).after(swim(57, 58)), :digger).survey,
+  )
+}
+
+test "a person can't move for the computer" {
+  tab = open_page()
+  click_cells(tab, [65, 66, 57, 58])
+  expect turns_left(tab) == 24 and text_of(tab, ".prompt") == "The Digger is sizing up the mud…"
+}
+
+test "a new game that's started while the computer thinks gets its own pond and rival" {
+  tab = open_page()
+  wait(1s)
+  start_game(tab, "The Schemer", 12)
+  wait(1s)
+  expect turns_left(tab) == 24 and text_of(tab, ".matchup") == "Pond 12 · The Schemer plays Violet"
+  wait(4s)
+  start = Game(ponds.numbered(12))
+  expect after_reply(start, :schemer).moves != after_reply(start, :digger).moves
+  expect_shows(tab, after_reply(start, :schemer).survey)
+}
+
+test "a pond that doesn't exist can't be started, and canceling keeps the game" {
+  tab = open_page()
+  wait(2s)
+  tab.click("New game")
+  tab.click("A friend")
+  for number in ["0", "10000", "", "mud"] {
+    tab.type("Pond number", number)
+    expect tab.is_disabled("Dive in")
+  }
+
+  tab.click("Cancel")
+  expect turns_left(tab) == 23 and text_of(tab, ".matchup") == "Pond 1 · The Digger plays Violet"
+}
