@@ -5,6 +5,7 @@
 :root {
   --gold: rgb(255 203 71);
   --violet: rgb(190 140 255);
+  --mint: #9ff0d4;
   --ice: #cdeefb;
   --night: #0d1a17;
   --font-heading: "Iowan Old Style", Palatino, Georgia, serif;
@@ -74,6 +75,25 @@ body { background: var(--night) }
 .controls button { flex: auto }
 .matchup { color: var(--muted-foreground); font-size: 0.8rem }
 .rivals { display: grid; gap: 0.6rem }
+
+.notes h2 { margin: 0; font-size: 1.1rem; color: #f3ead2 }
+
+.suggestions header { display: flex; align-items: center; justify-content: space-between; margin-bottom: 0.6rem }
+.found { display: grid; grid-template-rows: repeat(3, 2.5rem); gap: 0.35rem; outline: none }
+.found button { height: auto; justify-content: start; gap: 0.7rem }
+.found b { width: 1.5rem; border-radius: 1rem; background: var(--mint); color: var(--night); line-height: 1.5rem }
+.found strong { margin-left: auto; color: var(--mint); font-size: 1.05rem }
+
+.found p {
+  grid-row: 1 / -1;
+  display: grid;
+  place-content: center;
+  padding: 1rem;
+  border: 1px dashed var(--border);
+  border-radius: var(--radius);
+  color: var(--muted-foreground);
+  text-align: center;
+}
 
 @media (max-width: 56rem) {
   .game { grid-template: "masthead" "stage" "notes" 1fr / minmax(0, 1fr); height: auto; min-height: 100dvh }

@@ -3,6 +3,7 @@ import ./views/board { Board }
 import ./views/caption { Caption }
 import ./views/new_game { NewGame }
 import ./views/score { Score }
+import ./views/suggestions { Suggestions }
 
 var is_setting_up = false
 
@@ -20,6 +21,7 @@ view Page() {
       <Caption/>
     </div>
     <aside class="notes">
+      <Suggestions/>
       <footer class="controls">
         <p class="matchup">
           "Pond {play.settings.pond} · {play.settings.rival.title} plays Violet"

@@ -56,3 +56,7 @@ pub fn news(turn: Turn) -> Text {
 pub fn cells(count: Int) -> Text {
   if count == 0 { "no cells" } else { count.with_noun("cell", "cells") }
 }
+
+pub fn changing_hands(turn: Turn) -> Text {
+  "{turn.changes().size.with_noun("cell changes", "cells change")} hands"
+}

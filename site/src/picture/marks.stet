@@ -9,6 +9,7 @@ import ./brush { Pen, team_color }
 import ./layout { Point, center_of }
 
 const ink = "#0b1514"
+const mint = "#9ff0d4"
 const paper = "#f6fbf4"
 
 pub fn draw_cursor(pen: Pen, cell: Cell) {
@@ -23,6 +24,11 @@ pub fn draw_held(pen: Pen, cell: Cell) { brush.ring(pen, center_of(cell), 0.47, 
 pub fn draw_option(pen: Pen, option: Rated) {
   color = if option.swing > 0 { paper } else if option.swing < 0 { "#ffab9c" } else { "#9db8bf" }
   draw_tag(pen, center_of(option.move.to), words.signed(option.swing), color)
+}
+
+pub fn draw_suggestion(pen: Pen, move: Move, letter: Str) {
+  draw_arrow(pen, move, color: mint)
+  draw_tag(pen, center_of(move.from), letter, mint)
 }
 
 // Puts a token in each cell that would change hands, in its new owner's color.

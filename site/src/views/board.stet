@@ -1,5 +1,6 @@
 // The canvas that the pond is drawn on, and played on.
 import browser
+import ../advice
 import ../hand
 import ../picture/brush { Pen }
 import ../picture/layout { Frame }
@@ -51,9 +52,13 @@ fn draw_marks(pen: Pen) {
 
   if hand.pointed is some(cell) { marks.draw_cursor(pen, cell) }
   if hand.held is some(cell) { marks.draw_held(pen, cell) }
-  if hand.preview is some(turn) {
+  if (advice.preview else hand.preview) is some(turn) {
     marks.draw_changes(pen, turn)
     marks.draw_arrow(pen, turn.move)
+  } else if hand.held is none {
+    for index, found in advice.earthworks {
+      marks.draw_suggestion(pen, found.move, advice.letters[index])
+    }
   }
 
   for option in hand.options { marks.draw_option(pen, option) }

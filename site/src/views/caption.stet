@@ -1,4 +1,5 @@
 // The two lines under the pond: what just happened, and what to do next.
+import ../advice
 import ../hand
 import ../play
 import ../words
@@ -17,7 +18,7 @@ pub view Caption() {
 
 fn prompt() -> Text {
   if play.is_computers_turn { return "{play.settings.rival.title} is sizing up the mud…" }
-  if hand.preview is some(turn) { return words.forecast(turn) }
+  if (advice.preview else hand.preview) is some(turn) { return words.forecast(turn) }
   if hand.options.first() is some(option) { return words.where_to(option.move.kind) }
   if hand.chosen is some(cell) { return words.refusal(play.current, cell) }
   if play.current.is_frozen() { return "The pond has frozen." }

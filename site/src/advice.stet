@@ -1,0 +1,27 @@
+// The page's own search for small earthworks with large effects.
+import ./play
+import ./rules/search { Rated }
+import ./rules/story { Turn }
+
+pub const letters = ["A", "B", "C"]
+
+pub var is_wanted = true
+
+// The one that a person is looking at, as its place in the list and the game's version then.
+var considered: (Int, Int)? = none
+
+pub live earthworks: List<Rated> = if @is_wanted and play.is_persons_turn {
+  search.best_earthworks(play.current, letters.size)
+} else {
+  []
+}
+
+pub live preview: Turn? = match @considered {
+  some((index, version)) if version == play.version =>
+    @earthworks.get(index).map(found => Turn(play.current, found.move))
+  else => none
+}
+
+pub fn set_wanted(wanted: Bool) { @is_wanted = wanted }
+
+pub fn consider(index: Int?) { @considered = index.map(it => (it, play.version)) }

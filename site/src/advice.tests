@@ -1,0 +1,35 @@
+import test_tabs { css, wait }
+import ./helpers { click_cells, expect_shows, first_pond, open_pond, text_of, turns_left }
+import ./rules/grid
+
+with test_tabs
+
+const second_suggestion = css(".found button:nth-of-type(2)")
+
+test "each suggestion says what it does, and does what it says" {
+  tab = open_pond()
+  start = first_pond([])
+  outcomes = search.best_earthworks(start, 3).map(found => start.after(found.move).survey)
+  for index, after in outcomes {
+    changed = grid.cells.count(cell => after.owner(cell) != start.survey.owner(cell))
+    lead = after.held_by(:violet) - after.held_by(:gold)
+    expect tab.texts(css(".found button"))[index]
+      == "{letters[index]} {changed} cells change hands +{lead}"
+  }
+
+  (gold, violet) = (outcomes[1].held_by(:gold), outcomes[1].held_by(:violet))
+  tab.hover(second_suggestion)
+  expect text_of(tab, ".prompt") == "With this scoop: Gold 59 → {gold}, Violet 59 → {violet}."
+  tab.click(second_suggestion)
+  tab.click("Suggest scoops")
+  wait(3s)
+  expect text_of(tab, ".found") == "You're finding your own."
+  expect_shows(tab, outcomes[1])
+}
+
+test "a double click on a suggestion takes one turn, and drops the beetle that was held" {
+  tab = open_pond()
+  click_cells(tab, [65])
+  tab.double_click(second_suggestion)
+  expect turns_left(tab) == 23 and text_of(tab, ".prompt").starts_with("Gold to move")
+}

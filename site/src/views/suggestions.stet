@@ -1,0 +1,52 @@
+// The list of the best earthworks. Pointing at one previews it, and pressing it digs it.
+import ../advice
+import ../play
+import ../rules/story { Turn }
+import ../words
+
+pub view Suggestions() {
+  <section class="suggestions">
+    <header>
+      <h2>"Small scoops, large effects"</h2>
+      <input
+        type="checkbox"
+        role="switch"
+        aria-label="Suggest scoops"
+        checked={advice.is_wanted}
+        on.change={advice.set_wanted(checked)}
+      />
+    </header>
+    <div class="found" tabindex="-1">
+      for index, found in advice.earthworks key index {
+        <Suggestion index={index} turn={Turn(play.current, found.move)}/>
+      }
+      if advice.earthworks.is_empty() { <p>{why_none()}</p> }
+    </div>
+  </section>
+}
+
+view Suggestion(index: Int, turn: Turn) {
+  <button
+    on.pointerenter={advice.consider(index)}
+    on.focus={advice.consider(index)}
+    on.pointerleave={advice.consider(none)}
+    on.blur={advice.consider(none)}
+    // Between two people, the second half of a double click would take the other one's turn.
+    on.click={if event.click_count < 2 { play.make(turn.move) }}
+  >
+    <b>{advice.letters[index]}</b>
+    " "
+    <span>{words.changing_hands(turn)}</span>
+    " "
+    <strong>{words.signed(turn.swing())}</strong>
+  </button>
+}
+
+fn why_none() -> Text {
+  if not advice.is_wanted { return "You're finding your own." }
+  if not play.is_persons_turn {
+    return "On your turn, the page tries every scoop and lists the best."
+  }
+
+  "No scoop gains anything just now. Try a swim."
+}
