@@ -95,6 +95,23 @@ body { background: var(--night) }
   text-align: center;
 }
 
+.legend ul { display: grid; grid-template-columns: repeat(4, 1fr); margin: 0.6rem 0; padding: 0 }
+.legend li { display: grid; justify-items: center; gap: 0.2rem; margin: 0; font-size: 0.8rem }
+
+.legend b {
+  display: grid;
+  place-content: center;
+  width: 2.6rem;
+  height: 3rem;
+  clip-path: polygon(50% 0, 100% 25%, 100% 75%, 50% 100%, 0 75%, 0 25%);
+}
+
+.scoops-0 { background: radial-gradient(circle, #06263c 52%, #175468 56%) }
+.scoops-1 { background: #175468 }
+.scoops-2 { background: radial-gradient(circle, #7a6546 52%, #175468 56%) }
+.scoops-3 { background: radial-gradient(circle, #c7b69e 44%, #7a6546 47% 56%, #175468 60%); color: var(--night) }
+.race { min-height: 2lh; color: var(--muted-foreground) }
+
 @media (max-width: 56rem) {
   .game { grid-template: "masthead" "stage" "notes" 1fr / minmax(0, 1fr); height: auto; min-height: 100dvh }
   .masthead { padding: 0.6rem 1rem }

@@ -1,6 +1,7 @@
 import ./play
 import ./views/board { Board }
 import ./views/caption { Caption }
+import ./views/legend { Legend }
 import ./views/new_game { NewGame }
 import ./views/score { Score }
 import ./views/suggestions { Suggestions }
@@ -22,6 +23,7 @@ view Page() {
     </div>
     <aside class="notes">
       <Suggestions/>
+      <Legend/>
       <footer class="controls">
         <p class="matchup">
           "Pond {play.settings.pond} · {play.settings.rival.title} plays Violet"

@@ -18,6 +18,7 @@ pub var pointed: Cell? = none
 pub live chosen: Cell? = if @choice?.version == play.version { @choice?.cell } else { none }
 pub live options: List<Rated> = @chosen.map(cell => options_from(cell)) else []
 pub live held: Cell? = if @options.is_empty() { none } else { @chosen }
+pub live inspected: Cell? = @pointed else @chosen
 pub live preview: Turn? = move_to(@pointed).map(move => Turn(play.current, move))
 
 fn options_from(cell: Cell) -> List<Rated> {

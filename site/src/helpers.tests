@@ -75,10 +75,11 @@ pub fn beetle_shown(tab: BrowserTab, cell: Cell) -> Owner {
   none
 }
 
-// Reads back every cell of the picture, and the score. It first turns off the suggestions, whose
-// letters would cover three cells.
+// Reads back every cell of the picture, and the score. It first turns off the suggestions and moves
+// the pointer away, since their marks would cover some cells.
 pub fn expect_shows(tab: BrowserTab, survey: Survey) {
   if tab.is_checked("Suggest scoops") { tab.click("Suggest scoops") }
+  tab.hover(css("h1"))
   wait(500ms)
   for cell in grid.cells {
     if survey.pond.beetles.has(cell) {

@@ -1,9 +1,10 @@
 // The page's sentences.
 import ./rules/game { Game }
 import ./rules/grid { Cell }
-import ./rules/mud
+import ./rules/mud { Scoops }
 import ./rules/pond { Kind, Team }
 import ./rules/story { Turn }
+import ./rules/territory { Survey }
 
 pub table team_name(team: Team) -> Str {
   :gold   => "Gold"
@@ -59,4 +60,22 @@ pub fn cells(count: Int) -> Text {
 
 pub fn changing_hands(turn: Turn) -> Text {
   "{turn.changes().size.with_noun("cell changes", "cells change")} hands"
+}
+
+pub table depth_name(scoops: Scoops) -> Str {
+  0 => "Channel"
+  1 => "Water"
+  2 => "Bank"
+  3 => "High bank"
+}
+
+// What's in a cell, and why it belongs to whom it does.
+pub fn race(survey: Survey, cell: Cell) -> Text {
+  depth = depth_name(survey.pond.bed[cell])
+  owner = survey.owner(cell)
+    else return "{depth}. Both teams need {survey.seconds(:gold, cell)} s, so it's neutral."
+  seconds = survey.seconds(owner, cell)
+  arrival = if seconds == 0 { "has a beetle here" } else { "gets here in {seconds} s" }
+  loser = owner.other()
+  "{depth}. {team_name(owner)} {arrival}, and {team_name(loser)} needs {survey.seconds(loser, cell)} s."
 }

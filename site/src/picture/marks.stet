@@ -1,9 +1,10 @@
 // What's drawn over the pond to help with a move.
 import browser
 import ../rules/grid { Cell }
-import ../rules/pond { Move }
+import ../rules/pond { Move, Team }
 import ../rules/search { Rated }
 import ../rules/story { Turn }
+import ../rules/territory { Survey }
 import ../words
 import ./brush { Pen, team_color }
 import ./layout { Point, center_of }
@@ -44,6 +45,24 @@ pub fn draw_changes(pen: Pen, turn: Turn) {
   }
 }
 
+// Both teams' quickest routes to a cell, as trails of bubbles, and how long each takes.
+pub fn draw_race(pen: Pen, survey: Survey, cell: Cell, seconds: F64) {
+  for team in Team.all {
+    pen.save()
+    pen.set_line_dash([0.01, 0.19])
+    pen.line_dash_offset = -0.5 * seconds
+    brush.line(pen, survey.route(team, cell).map(center_of), ink, 0.13)
+    brush.stroke(pen, team_color(team), 0.09)
+    pen.restore()
+  }
+
+  upright(pen, center_of(cell), () => {
+    for (team, x) in [(Team.gold, -0.42), (Team.violet, 0.42)] {
+      draw_tag(pen, Point { x, y: -0.68 }, "{survey.seconds(team, cell)} s", team_color(team))
+    }
+  })
+}
+
 pub fn draw_arrow(pen: Pen, move: Move, color: Str = paper) {
   (from, to) = (center_of(move.from), center_of(move.to))
   angle = from.angle_to(to)
@@ -56,10 +75,7 @@ pub fn draw_arrow(pen: Pen, move: Move, color: Str = paper) {
 }
 
 fn draw_tag(pen: Pen, at: Point, text: Str, color: Str) {
-  matrix = pen.get_transform()
-
-  // The text stays upright when the pond is stood on end.
-  brush.placed(pen, at, -matrix.b.atan2(matrix.a), () => {
+  upright(pen, at, () => {
     // Browsers round very small font sizes, so this is drawn large and scaled down.
     pen.scale(0.01, 0.01)
     pen.font = "700 27px system-ui, sans-serif"
@@ -72,4 +88,10 @@ fn draw_tag(pen: Pen, at: Point, text: Str, color: Str) {
     pen.fill_style = ink
     pen.fill_text(text, 0, 10)
   })
+}
+
+// Text has to stay the right way up when the pond is stood on end.
+fn upright(pen: Pen, at: Point, draw: fn()) {
+  matrix = pen.get_transform()
+  brush.placed(pen, at, -matrix.b.atan2(matrix.a), draw)
 }

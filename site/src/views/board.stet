@@ -40,12 +40,13 @@ fn animate(canvas: HTMLCanvasElement) {
     is_still = Window.matches_media("(prefers-reduced-motion: reduce)")
     motion.advance(play.current, if is_still { 60.0 } else { (now - last_frame) / 1000.0 })
     last_frame = now
-    easel.draw(motion, if is_still { 0.0 } else { now / 1000.0 })
-    draw_marks(easel.pen)
+    seconds = if is_still { 0.0 } else { now / 1000.0 }
+    easel.draw(motion, seconds)
+    draw_marks(easel.pen, seconds)
   }
 }
 
-fn draw_marks(pen: Pen) {
+fn draw_marks(pen: Pen, seconds: F64) {
   if play.turns.last() is some(last) {
     marks.draw_arrow(pen, last.move, color: brush.team_color(last.team))
   }
@@ -56,6 +57,7 @@ fn draw_marks(pen: Pen) {
     marks.draw_changes(pen, turn)
     marks.draw_arrow(pen, turn.move)
   } else if hand.held is none {
+    if hand.inspected is some(cell) { marks.draw_race(pen, play.current.survey, cell, seconds) }
     for index, found in advice.earthworks {
       marks.draw_suggestion(pen, found.move, advice.letters[index])
     }
