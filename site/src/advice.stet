@@ -1,11 +1,13 @@
 // The page's own search for small earthworks with large effects.
+import storage
 import ./play
 import ./rules/search { Rated }
 import ./rules/story { Turn }
 
 pub const letters = ["A", "B", "C"]
 
-pub var is_wanted = true
+live preference = storage.slot("suggestions", true)
+pub live is_wanted = @preference.value
 
 // The one that a person is looking at, as its place in the list and the game's version then.
 var considered: (Int, Int)? = none
@@ -22,6 +24,6 @@ pub live preview: Turn? = match @considered {
   else => none
 }
 
-pub fn set_wanted(wanted: Bool) { @is_wanted = wanted }
+pub fn set_wanted(wanted: Bool) { @preference.set(wanted) }
 
 pub fn consider(index: Int?) { @considered = index.map(it => (it, play.version)) }

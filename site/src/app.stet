@@ -29,6 +29,7 @@ view Page() {
           "Pond {play.settings.pond} · {play.settings.rival.title} plays Violet"
         </p>
         <div class="row">
+          <button disabled={not play.can_undo} on.click={play.undo()}>"Undo"</button>
           <button on.click={@is_setting_up = true}>"New game"</button>
         </div>
       </footer>

@@ -1,17 +1,20 @@
 // The game that's being played, and the computer's turns in it.
+import storage
 import worker
 import ./rules/game { Game }
 import ./rules/opponent
 import ./rules/pond { Move }
 import ./rules/ponds
 import ./rules/story
-import ./setup { Setup }
+import ./setup { Saved, Setup }
 
 // The computer lets the last move's ripple spread before it makes its own.
 const pause_before_reply = 1500ms
 
-pub var settings = Setup {}
-pub var current = Game(ponds.numbered(1))
+live saved = storage.slot("game", Saved {}, on.outside_change: follow_other_tab())
+
+pub var settings = @saved.value.settings
+pub var current = @saved.value.resume()
 
 // This counts the changes to the game, so that what was begun before one can be dropped.
 pub var version = 0
@@ -23,6 +26,12 @@ pub live is_computers_turn =
 
 pub live is_persons_turn = not @current.is_frozen() and not @is_computers_turn
 
+// Undo goes back to before a person's last move, and so takes the computer's reply with it.
+live persons_last_turn =
+  @turns.find_last_where(turn => turn.team == :gold or @settings.rival == :friend)
+
+pub live can_undo = @persons_last_turn is not none
+
 pub fn start(chosen: Setup) {
   @settings = chosen
   show(Game(ponds.numbered(chosen.pond)))
@@ -33,8 +42,20 @@ pub fn make(move: Move) {
   if @is_persons_turn and @current.allows(move) { show(@current.after(move)) }
 }
 
+pub fn undo() {
+  kept = @persons_last_turn else return
+  show(Saved { settings: @settings, moves: @current.moves[..kept] }.resume())
+}
+
 fn show(take next: Game) {
+  @saved.set(Saved { settings: @settings, moves: next.moves })
   @current = next
+  @version += 1
+}
+
+fn follow_other_tab() {
+  @settings = @saved.value.settings
+  @current = @saved.value.resume()
   @version += 1
 }
 

@@ -56,3 +56,68 @@ test "a pond that doesn't exist can't be started, and canceling keeps the game" 
   tab.click("Cancel")
   expect turns_left(tab) == 23 and text_of(tab, ".matchup") == "Pond 1 · The Digger plays Violet"
 }
+
+test "Undo takes back a person's move, whether or not the computer has replied" {
+  tab = open_page()
+  wait(2s)
+  opening = text_of(tab, ".score")
+  expect tab.is_disabled("Undo")
+  for (pause, left) in [(1s, 22), (2s, 21)] {
+    click_cells(tab, [57, 58])
+    wait(pause)
+    expect turns_left(tab) == left
+    tab.click("Undo")
+    wait(2s)
+    expect text_of(tab, ".score") == opening and tab.is_disabled("Undo")
+  }
+}
+
+test "between friends, Undo takes back one move and drops what's held" {
+  tab = open_page()
+  start_game(tab, "A friend", 1)
+  click_cells(tab, [65, 64, 57, 58, 64])
+  tab.click("Undo")
+  expect turns_left(tab) == 23 and text_of(tab, ".prompt").starts_with("Gold to move")
+}
+
+test "a reload keeps the game and the choice about suggestions" {
+  tab = open_page()
+  start_game(tab, "The Dabbler", 12)
+  wait(2s)
+  tab.click("Suggest scoops")
+  before = tab.screen()
+  tab.reload()
+  expect turns_left(tab) == 23 and tab.screen() == before
+}
+
+test "two tabs share one game, and the computer answers only once" {
+  (first, second) = (open_page(), open_page())
+  wait(2s)
+  click_cells(second, [57, 58])
+  wait(4s)
+  expect turns_left(first) == 21 and text_of(first, ".score") == text_of(second, ".score")
+}
+
+test "a save that's unreadable, or that buries a beetle, starts afresh" {
+  tab = open_page()
+  for (to, left) in [("63", 23), ("65", 24), ("63", 23), ("500", 24)] {
+    moves = `[{"kind": "scoop", "from": 64, "to": ` + to + "}]"
+    tab.store(
+      :local,
+      "game",
+      `{"settings": {"pond": 1, "rival": "friend"}, "moves": ` + moves + "}",
+      is_heard: false,
+    )
+    tab.reload()
+    expect turns_left(tab) == left
+  }
+}
+
+test "the game goes on when nothing more can be saved" {
+  tab = open_page()
+  tab.set_storage_full(true)
+  wait(2s)
+  click_cells(tab, [57, 58])
+  wait(2s)
+  expect turns_left(tab) == 21
+}
