@@ -112,6 +112,26 @@ body { background: var(--night) }
 .scoops-3 { background: radial-gradient(circle, #c7b69e 44%, #7a6546 47% 56%, #175468 60%); color: var(--night) }
 .race { min-height: 2lh; color: var(--muted-foreground) }
 
+.verdict {
+  position: absolute;
+  bottom: 4.75rem;
+  align-self: center;
+  display: flex;
+  align-items: center;
+  gap: 1.25rem;
+  padding: 0.6rem 0.75rem 0.6rem 1.25rem;
+  border: 1px solid var(--ice);
+  border-radius: 1rem;
+  background: #0b1c24ee;
+  box-shadow: 0 0 2rem #cdeefb55;
+}
+
+.verdict h2 { margin: 0; font: 700 clamp(1.05rem, 3vw, 1.9rem) var(--font-heading); color: var(--ice) }
+.best-scoop { display: grid; gap: 0.5rem }
+
+@keyframes surface { from { opacity: 0; translate: 0 1rem } }
+@media (prefers-reduced-motion: no-preference) { .verdict { animation: surface 0.8s backwards } }
+
 @media (max-width: 56rem) {
   .game { grid-template: "masthead" "stage" "notes" 1fr / minmax(0, 1fr); height: auto; min-height: 100dvh }
   .masthead { padding: 0.6rem 1rem }

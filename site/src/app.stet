@@ -3,6 +3,7 @@ import ./views/board { Board }
 import ./views/caption { Caption }
 import ./views/legend { Legend }
 import ./views/new_game { NewGame }
+import ./views/result { BestScoop, Verdict }
 import ./views/score { Score }
 import ./views/suggestions { Suggestions }
 
@@ -19,10 +20,11 @@ view Page() {
     <div class="stage">
       <Score/>
       <Board/>
+      if play.current.is_frozen() { <Verdict on.again={@is_setting_up = true}/> }
       <Caption/>
     </div>
     <aside class="notes">
-      <Suggestions/>
+      if play.current.is_frozen() { <BestScoop/> } else { <Suggestions/> }
       <Legend/>
       <footer class="controls">
         <p class="matchup">

@@ -21,6 +21,8 @@ pub var version = 0
 
 pub live turns = story.turns(ponds.numbered(@settings.pond), @current.moves)
 
+pub live best_scoop = if @current.is_frozen() { story.best_scoop(@turns) } else { none }
+
 pub live is_computers_turn =
   not @current.is_frozen() and @current.team_to_move() == :violet and @settings.rival != :friend
 

@@ -79,3 +79,12 @@ pub fn race(survey: Survey, cell: Cell) -> Text {
   loser = owner.other()
   "{depth}. {team_name(owner)} {arrival}, and {team_name(loser)} needs {survey.seconds(loser, cell)} s."
 }
+
+pub fn verdict(game: Game) -> Text {
+  survey = game.survey
+  match game.outcome() {
+    :won(team) => "{team_name(team)} wins, {survey.held_by(team)} to {survey.held_by(team.other())}"
+    :drawn => "A draw, at {survey.held_by(:gold)} each"
+    :playing => "The pond is still open"
+  }
+}

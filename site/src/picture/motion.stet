@@ -1,7 +1,7 @@
 // The pond as it's shown, which is always on its way to the pond as it is. Since it only chases the
 // game, a move that's interrupted or undone needs no special care.
 import math { pi, tau }
-import ../rules/game { Game }
+import ../rules/game { Game, turn_count }
 import ../rules/grid { Cell, cell_count }
 import ../rules/pond { Move, Team }
 import ../rules/territory { Survey }
@@ -16,6 +16,7 @@ pub data Swimmer { at: Point, heading: F64, is_moving: Bool = false }
 pub type Motion {
   pub readonly depths: List<F64>,
   pub readonly swimmers: List<Swimmer>,
+  pub readonly frost: F64 = 0.0,
   // For each cell this runs from -1, which is Violet's, to 1, which is Gold's.
   tides: List<F64>,
   moves_seen: Int,
@@ -44,6 +45,7 @@ pub fn Motion.advance(edit self, game: Game, seconds: F64) {
   }
 
   @age += seconds
+  @frost = approach(@frost, frost_of(game), if game.is_frozen() { 0.45 * seconds } else { seconds })
   for cell in grid.cells { @advance_cell(game.survey, cell, seconds) }
   for index, cell in game.survey.pond.beetles { @swimmers[index].swim_to(center_of(cell), seconds) }
 }
@@ -71,6 +73,11 @@ fn Swimmer.swim_to(edit self, goal: Point, seconds: F64) {
   @at = @at.toward(goal, min(1.0, speed * seconds / distance))
 }
 
+// Until the last move, the ice keeps to the margin, where it hides nothing.
+fn frost_of(game: Game) -> F64 {
+  if game.is_frozen() { 1.0 } else { 0.07 * F64(game.moves.size) / F64(turn_count) }
+}
+
 fn approach(value: F64, goal: F64, most: F64) -> F64 { goal.clamp(value - most, value + most) }
 
 pub fn Motion.shares(self, team: Team) -> List<F64> {
@@ -78,7 +85,7 @@ pub fn Motion.shares(self, team: Team) -> List<F64> {
 }
 
 pub fn Motion.has_same_ground(self, other: Motion) -> Bool {
-  @depths == other.depths and @tides == other.tides
+  @depths == other.depths and @tides == other.tides and @frost == other.frost
 }
 
 pub fn Motion.ripple_center(self) -> Point { center_of(@splash?.to else grid.middle) }

@@ -5,6 +5,7 @@ import ./beetle
 import ./borders
 import ./brush { Pen }
 import ./earthworks
+import ./ice
 import ./layout { Frame }
 import ./motion { Motion }
 import ./shore
@@ -12,7 +13,7 @@ import ./surface
 import ./territories
 
 // The lower layers take thousands of strokes and seldom change, so each is kept on a canvas of its
-// own. `backdrop` has the shore, and `ground` has that with the territories and the mud on top.
+// own. `backdrop` has the shore, and `ground` adds the territories, the mud and the ice.
 pub type Easel {
   pub readonly pen: Pen,
   backdrop: Pen,
@@ -60,6 +61,7 @@ fn Easel.draw_ground(edit self, motion: Motion) {
   earthworks.draw_channels(@ground, motion.depths)
   earthworks.draw_banks(@ground, motion.depths)
   for (team, outline) in outlines { territories.draw_border(@ground, team, outline) }
+  ice.draw(@ground, motion.frost)
   @ground_shows = motion
 }
 

@@ -10,6 +10,7 @@ import ./shore
 const ripple_reach = 9.0
 
 pub fn draw(pen: Pen, motion: Motion, seconds: F64) {
+  if motion.frost == 1.0 { return }
   for cell in grid.cells {
     if motion.depths[cell] == 0.0 { draw_eddy(pen, cell, seconds) }
     if motion.depths[cell] == 1.0 { draw_glint(pen, cell, seconds) }

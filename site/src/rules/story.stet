@@ -26,3 +26,16 @@ pub fn turns(take pond: Pond, moves: [Move]) -> List<Turn> {
 
   told
 }
+
+// The scoop that gained the most, if any gained at all, with its turn's number, counted from 1.
+pub fn best_scoop(told: [Turn]) -> (Int, Turn)? {
+  var best: (Int, Turn)? = none, most = 0
+  for index, turn in told {
+    if turn.move.kind == :scoop and turn.swing() > most {
+      best = (index + 1, turn)
+      most = turn.swing()
+    }
+  }
+
+  best
+}

@@ -21,6 +21,6 @@ fn prompt() -> Text {
   if (advice.preview else hand.preview) is some(turn) { return words.forecast(turn) }
   if hand.options.first() is some(option) { return words.where_to(option.move.kind) }
   if hand.chosen is some(cell) { return words.refusal(play.current, cell) }
-  if play.current.is_frozen() { return "The pond has frozen." }
+  if play.current.is_frozen() { return "The pond has frozen. {words.verdict(play.current)}." }
   words.your_turn(play.current.team_to_move())
 }
