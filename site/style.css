@@ -132,6 +132,10 @@ body { background: var(--night) }
 @keyframes surface { from { opacity: 0; translate: 0 1rem } }
 @media (prefers-reduced-motion: no-preference) { .verdict { animation: surface 0.8s backwards } }
 
+.chart svg { display: block; width: 100%; max-height: 7rem; margin-top: 0.5rem }
+.chart line { stroke: #4d6865 }
+.chart rect { fill: var(--team) }
+
 @media (max-width: 56rem) {
   .game { grid-template: "masthead" "stage" "notes" 1fr / minmax(0, 1fr); height: auto; min-height: 100dvh }
   .masthead { padding: 0.6rem 1rem }

@@ -1,6 +1,7 @@
 import ./play
 import ./views/board { Board }
 import ./views/caption { Caption }
+import ./views/chart { Chart }
 import ./views/legend { Legend }
 import ./views/new_game { NewGame }
 import ./views/result { BestScoop, Verdict }
@@ -26,6 +27,7 @@ view Page() {
     <aside class="notes">
       if play.current.is_frozen() { <BestScoop/> } else { <Suggestions/> }
       <Legend/>
+      <Chart/>
       <footer class="controls">
         <p class="matchup">
           "Pond {play.settings.pond} · {play.settings.rival.title} plays Violet"

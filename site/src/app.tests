@@ -3,7 +3,7 @@ import ./helpers {
   click_cells, color_of, expect_shows, first_pond, open_pond, point_at_cell, text_of,
 }
 import ./rules/game { paddling }
-import ./rules/pond { scoop }
+import ./rules/pond { scoop, swim }
 import ./rules/ponds
 import ./rules/territory { Survey }
 
@@ -52,4 +52,19 @@ test "the pond freezes on the last move, names the winner, and thaws on Undo" {
   tab.click("Undo")
   wait(3s)
   expect tab.count(css(".verdict")) == 0 and color_of(tab, 44).b < frozen.b - 20
+}
+
+test "the chart has a bar for each turn, on the leader's side and as long as the lead" {
+  tab = open_pond()
+  expect tab.count(css(".chart rect")) == 0
+    and tab.name_of(css(".chart svg")) == "The teams are level"
+  moves = [swim(65, 64), swim(86, 87)]
+  click_cells(tab, [65, 64, 86, 87])
+  violets_lead = first_pond(moves[..1]).survey.lead(:violet)
+  golds_lead = first_pond(moves).survey.lead(:gold)
+  expect tab.name_of(css(".chart svg")) == "Gold leads by {golds_lead}"
+
+  (down, up) = (tab.bounding_box(css("rect.violet")), tab.bounding_box(css("rect.gold")))
+  expect down.x < up.x and (up.y + up.height - down.y).abs() < 0.1
+  expect (up.height / F64(golds_lead) - down.height / F64(violets_lead)).abs() < 0.05
 }

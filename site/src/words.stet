@@ -88,3 +88,8 @@ pub fn verdict(game: Game) -> Text {
     :playing => "The pond is still open"
   }
 }
+
+pub fn standing(golds_lead: Int) -> Text {
+  if golds_lead == 0 { return "The teams are level" }
+  "{team_name(if golds_lead > 0 { :gold } else { :violet })} leads by {golds_lead.abs()}"
+}
