@@ -35,6 +35,7 @@ body { background: var(--night) }
 }
 
 #pond { flex: 1 1 0; width: 100%; min-height: 0; touch-action: pinch-zoom; user-select: none }
+#pond:focus-visible { outline-offset: -3px }
 #pond.playable { cursor: pointer }
 
 .gold { --team: var(--gold) }
@@ -135,6 +136,10 @@ body { background: var(--night) }
 .chart svg { display: block; width: 100%; max-height: 7rem; margin-top: 0.5rem }
 .chart line { stroke: #4d6865 }
 .chart rect { fill: var(--team) }
+
+.game .help p { margin-block: 0.7rem }
+.help h2 { outline: none }
+.help strong { color: var(--mint) }
 
 @media (max-width: 56rem) {
   .game { grid-template: "masthead" "stage" "notes" 1fr / minmax(0, 1fr); height: auto; min-height: 100dvh }

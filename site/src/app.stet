@@ -1,17 +1,44 @@
+// The page's frame, its buttons and its shortcuts.
+import widgets/shortcuts { Command }
+import ./hand
 import ./play
 import ./views/board { Board }
 import ./views/caption { Caption }
 import ./views/chart { Chart }
+import ./views/help { Help }
 import ./views/legend { Legend }
 import ./views/new_game { NewGame }
 import ./views/result { BestScoop, Verdict }
 import ./views/score { Score }
 import ./views/suggestions { Suggestions }
 
+type Action = let_go | undo | new_game | help
+
+const commands = [
+  Command { id: Action.let_go, label: "Put back what you picked", keys: "escape" },
+  Command { id: Action.undo, label: "Undo your last move", keys: "u" },
+  Command { id: Action.new_game, label: "Set up a new game", keys: "n" },
+  Command { id: Action.help, label: "Show these rules", keys: "?" },
+]
+
+var listener = shortcuts.Listener()
 var is_setting_up = false
+var shows_help = false
+
+fn run(chosen: Action) {
+  match chosen {
+    :let_go => hand.let_go()
+    :undo => play.undo()
+    :new_game => @is_setting_up = true
+    :help => @shows_help = true
+  }
+}
 
 view Page() {
-  <main class="game dark">
+  <main
+    class="game dark"
+    on.keydown={if @listener.press(event, commands) is some(chosen) { run(chosen) }}
+  >
     <header class="masthead">
       <h1>"Beetles Raise the Banks"</h1>
       <p>
@@ -21,23 +48,29 @@ view Page() {
     <div class="stage">
       <Score/>
       <Board/>
-      if play.current.is_frozen() { <Verdict on.again={@is_setting_up = true}/> }
+      if play.current.is_frozen() { <Verdict on.again={run(:new_game)}/> }
       <Caption/>
     </div>
     <aside class="notes">
       if play.current.is_frozen() { <BestScoop/> } else { <Suggestions/> }
       <Legend/>
       <Chart/>
-      <footer class="controls">
-        <p class="matchup">
-          "Pond {play.settings.pond} · {play.settings.rival.title} plays Violet"
-        </p>
-        <div class="row">
-          <button disabled={not play.can_undo} on.click={play.undo()}>"Undo"</button>
-          <button on.click={@is_setting_up = true}>"New game"</button>
-        </div>
-      </footer>
+      <Controls/>
     </aside>
     if @is_setting_up { <NewGame on.close={@is_setting_up = false}/> }
+    if @shows_help {
+      <Help on.close={@shows_help = false}><shortcuts.Sheet commands={commands}/></Help>
+    }
   </main>
+}
+
+view Controls() {
+  <footer class="controls">
+    <p class="matchup">"Pond {play.settings.pond} · {play.settings.rival.title} plays Violet"</p>
+    <div class="row">
+      <button disabled={not play.can_undo} on.click={run(:undo)}>"Undo"</button>
+      <button on.click={run(:new_game)}>"New game"</button>
+      <button on.click={run(:help)}>"Rules"</button>
+    </div>
+  </footer>
 }

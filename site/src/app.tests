@@ -68,3 +68,17 @@ test "the chart has a bar for each turn, on the leader's side and as long as the
   expect down.x < up.x and (up.y + up.height - down.y).abs() < 0.1
   expect (up.height / F64(golds_lead) - down.height / F64(violets_lead)).abs() < 0.05
 }
+
+test "the rules open and close" {
+  tab = open_pond()
+  tab.click("Rules")
+  expect tab.has_text(css(".help"), "freezes after 24 turns")
+    and tab.is_visible("Undo your last move")
+  tab.click("Back to the pond")
+  expect tab.count(css(".help")) == 0
+}
+
+test "nothing breaks under random use" {
+  set_time_limit(120s)
+  open_pond().run_random_steps(40)
+}

@@ -6,6 +6,9 @@ import ./rules/pond { Move }
 import ./rules/search { Rated }
 import ./rules/story { Turn }
 
+// No real pointer has this id.
+const keyboard = -2
+
 data Choice { cell: Cell, version: Int }
 data Press { pointer: Int, was_held: Cell? }
 
@@ -52,4 +55,9 @@ pub fn release_on(cell: Cell?, pointer: Int) {
   if ended.pointer != pointer { return }
   @press = none
   if move_to(cell) is some(move) { play.make(move) } else if cell == ended.was_held { let_go() }
+}
+
+pub fn pick_pointed() {
+  press_on(@pointed, keyboard)
+  release_on(@pointed, keyboard)
 }

@@ -93,3 +93,18 @@ test "on a phone the pond stands on end, and two taps make a move" {
   expect_shows(tab, first_pond([scoop(63, 62)]).survey)
   expect not tab.overflows_horizontally(css("html"))
 }
+
+test "a move can be begun, dropped, made and undone from the keyboard" {
+  tab = open_pond()
+  tab.focus(canvas)
+  for key in ["up", "right", "enter"] { tab.press(key) }
+  expect text_of(tab, ".prompt").starts_with("Pile it where?")
+  tab.press("escape")
+  expect text_of(tab, ".prompt") == violet_to_move
+
+  for key in ["space", "left", "enter"] { tab.press(key) }
+  wait(3s)
+  expect_shows(tab, first_pond([scoop(62, 61)]).survey)
+  tab.press("u")
+  expect turns_left(tab) == 24
+}

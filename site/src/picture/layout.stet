@@ -1,6 +1,6 @@
 // Where things are in the picture. Its unit is the width of a cell, and the pond's middle is at 0.
 import math { tau }
-import ../rules/grid { Cell }
+import ../rules/grid { Cell, Spot }
 
 // The pond and enough of its shore to frame it.
 const long_side = 17.0
@@ -56,6 +56,20 @@ pub fn Frame.cell_at(self, x: F64, y: F64) -> Cell? {
     middle.distance_to(pixel) / @pixels_per_cell(),
   )
   grid.cells.first_where(cell => is_inside(cell, point))
+}
+
+// Where an arrow key takes the cursor. No cell lies straight across the rows, so that way zigzags.
+pub fn Frame.step(self, from: Cell, right: Int, down: Int) -> Cell {
+  (along, across) = if @rotation() == 0.0 { (right, down) } else { (-down, right) }
+  Spot { column, row } = grid.spots[from]
+  if across == 0 {
+    return grid.cell_at(Spot { column: column + 2 * along, row }) else from
+  }
+
+  lean = if row % 2 == 0 { 1 } else { -1 }
+  grid.cell_at(Spot { column: column + lean, row: row + across })
+    else grid.cell_at(Spot { column: column - lean, row: row + across })
+    else from
 }
 
 fn is_inside(cell: Cell, point: Point) -> Bool {

@@ -14,3 +14,10 @@ test "a tall frame has the pond's left end at the bottom" {
 }
 
 expect Frame { width: 0.0, height: 0.0 }.cell_at(0.0, 0.0) is none
+
+test "the arrow keys go the way that they point, and stop at the shore" {
+  expect wide.step(61, 1, 0) == 62 and tall.step(61, 0, -1) == 62
+  expect wide.step(wide.step(61, 0, -1), 0, -1) == 33
+    and tall.step(tall.step(61, -1, 0), -1, 0) == 33
+  expect wide.step(54, -1, 0) == 54 and wide.step(68, 0, 1) == 82
+}

@@ -1,5 +1,6 @@
 // The canvas that the pond is drawn on, and played on.
 import browser
+import page
 import ../advice
 import ../hand
 import ../picture/brush { Pen }
@@ -13,20 +14,43 @@ import ../rules/grid { Cell }
 pub view Board() {
   <canvas
     id="pond"
-    role="img"
-    aria-label="The pond"
+    role="application"
+    tabindex="0"
+    aria-label="The pond. Move with the arrow keys, and pick with Enter."
     class.playable={play.is_persons_turn and hand.pointed is not none}
     on.mount={await animate(element)}
     on.pointerdown={if event.button == 0 { hand.press_on(cell_under(event), event.id) }}
     on.pointermove={hand.point_at(cell_under(event))}
     on.pointerup={hand.release_on(cell_under(event), event.id)}
     on.pointerleave={hand.point_at(none)}
+    on.keydown={use_key(event)}
+    on.blur={hand.point_at(none)}
     on.pointercancel={hand.let_go()}
   ></canvas>
 }
 
 fn cell_under(event: PointerEvent) -> Cell? {
   Frame { width: event.width, height: event.height }.cell_at(event.x, event.y)
+}
+
+fn use_key(event: KeyEvent) {
+  if event.alt or event.ctrl or event.meta { return }
+  match event.key {
+    "ArrowLeft" => move_cursor(-1, 0)
+    "ArrowRight" => move_cursor(1, 0)
+    "ArrowUp" => move_cursor(0, -1)
+    "ArrowDown" => move_cursor(0, 1)
+    "Enter" | " " => if not event.repeat { hand.pick_pointed() }
+    else => return
+  }
+
+  event.prevent_default()
+}
+
+fn move_cursor(right: Int, down: Int) {
+  box = page.rect("#pond") else return
+  frame = Frame { width: box.width, height: box.height }
+  hand.point_at(hand.inspected.map(cell => frame.step(cell, right, down)) else grid.middle)
 }
 
 fn animate(canvas: HTMLCanvasElement) {
