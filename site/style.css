@@ -7,6 +7,8 @@
   --violet: rgb(190 140 255);
   --mint: #9ff0d4;
   --ice: #cdeefb;
+  --cream: #f3ead2;
+  --panel: #0b1514;
   --night: #0d1a17;
   --font-heading: "Iowan Old Style", Palatino, Georgia, serif;
 }
@@ -19,11 +21,11 @@ body { background: var(--night) }
   grid-template: "stage masthead" auto "stage notes" minmax(0, 1fr) / minmax(0, 1fr) 21rem;
   height: 100dvh;
   min-height: 32rem;
-  background: #0b1514;
+  background: var(--panel);
 }
 
 .masthead { grid-area: masthead; padding: 1.25rem 1.25rem 0 }
-.masthead h1 { font-size: 1.45rem; color: #f3ead2; margin-bottom: 0.4rem }
+.masthead h1 { font-size: 1.45rem; color: var(--cream); margin-bottom: 0.4rem }
 .masthead p { color: var(--muted-foreground) }
 
 .stage {
@@ -45,7 +47,7 @@ body { background: var(--night) }
   display: grid;
   grid-template-columns: 1fr auto 1fr;
   align-items: center;
-  background: #0b1514;
+  background: var(--panel);
 }
 
 .tally { display: flex; align-items: center; gap: 0.7rem; padding: 0.6rem 1.25rem; color: var(--team) }
@@ -59,7 +61,7 @@ body { background: var(--night) }
 .shares div { background: var(--team, #3d7486); transition: flex-grow 1s }
 
 /* Its height is fixed, or a longer sentence would resize the pond under the pointer. */
-.caption { display: grid; align-content: center; height: 4.25rem; padding: 0 0.75rem; text-align: center; background: #0b1514 }
+.caption { display: grid; align-content: center; height: 4.25rem; padding: 0 0.75rem; text-align: center; background: var(--panel) }
 .news { color: var(--muted-foreground) }
 .prompt { font-size: 1rem; font-weight: 600; line-height: 1.25 }
 
@@ -67,23 +69,37 @@ body { background: var(--night) }
   grid-area: notes;
   display: flex;
   flex-direction: column;
-  gap: 1.25rem;
-  padding: 1.25rem;
+  gap: 1rem;
+  padding: 1.25rem 1.25rem 0;
   overflow-y: auto;
 }
 
-.controls { display: grid; gap: 0.5rem; margin-top: auto; --gap: 0.4rem }
+/* The buttons stay in sight when a short window makes the notes scroll. */
+.controls {
+  --gap: 0.4rem;
+  position: sticky;
+  bottom: 0;
+  display: grid;
+  gap: 0.5rem;
+  margin-top: auto;
+  padding: 0.5rem 0 1rem;
+  background: var(--panel);
+}
+
 .controls button { flex: auto }
 .matchup { color: var(--muted-foreground); font-size: 0.8rem }
 .rivals { display: grid; gap: 0.6rem }
+.rivals small { display: block; color: var(--muted-foreground) }
 
-.notes h2 { margin: 0; font-size: 1.1rem; color: #f3ead2 }
+.notes h2 { margin: 0; font-size: 1.1rem; color: var(--cream) }
 
-.suggestions header { display: flex; align-items: center; justify-content: space-between; margin-bottom: 0.6rem }
+.notes header { display: flex; align-items: center; justify-content: space-between; margin-bottom: 0.6rem }
 .found { display: grid; grid-template-rows: repeat(3, 2.5rem); gap: 0.35rem; outline: none }
 .found button { height: auto; justify-content: start; gap: 0.7rem }
 .found b { width: 1.5rem; border-radius: 1rem; background: var(--mint); color: var(--night); line-height: 1.5rem }
 .found strong { margin-left: auto; color: var(--mint); font-size: 1.05rem }
+
+.better-swim { height: 1.6rem; padding-top: 0.4rem; color: var(--mint) }
 
 .found p {
   grid-row: 1 / -1;
@@ -143,6 +159,8 @@ body { background: var(--night) }
 
 @media (max-width: 56rem) {
   .game { grid-template: "masthead" "stage" "notes" 1fr / minmax(0, 1fr); height: auto; min-height: 100dvh }
+  .notes { padding: 0 1rem 1.5rem }
+  .controls { position: static; order: -1; margin: 0 }
   .masthead { padding: 0.6rem 1rem }
   .masthead h1 { font-size: 1.15rem }
 
@@ -156,6 +174,6 @@ body { background: var(--night) }
   .tally { gap: 0.25rem; padding: 0.4rem 0.6rem }
   .tally strong { font-size: 1.7rem }
   .tally span { padding: 0.1rem 0.45rem; font-size: 0.75rem }
-  .countdown, .news { font-size: 0.75rem }
+  .countdown > *, .news { font-size: 0.75rem }
   .prompt { font-size: 0.875rem }
 }

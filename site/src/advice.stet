@@ -18,6 +18,12 @@ pub live earthworks: List<Rated> = if @is_wanted and play.is_persons_turn {
   []
 }
 
+// Someone who only ever digs is soon boxed in, so they're told when a swim would gain more.
+pub live better_swim: Int? = match search.best_swim(play.current) {
+  some(swing) if @earthworks.first() is some(best) and swing > best.swing => swing
+  else => none
+}
+
 pub live preview: Turn? = match @considered {
   some((index, version)) if version == play.version =>
     @earthworks.get(index).map(found => Turn(play.current, found.move))

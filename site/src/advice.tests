@@ -31,5 +31,20 @@ test "a double click on a suggestion takes one turn, and drops the beetle that w
   tab = open_pond()
   click_cells(tab, [65])
   tab.double_click(second_suggestion)
-  expect turns_left(tab) == 23 and text_of(tab, ".prompt").starts_with("Gold to move")
+  expect turns_left(tab) == 23 and text_of(tab, ".prompt").starts_with("Your turn, Gold")
+}
+
+test "a swim is mentioned only when it beats every scoop" {
+  tab = open_pond()
+  var position = first_pond([]), cases_seen = Set<Bool>()
+  while cases_seen.size < 2 {
+    ranked = search.ranked_moves(position)
+    best = ranked[0]
+    is_better = ranked.all(rated => rated.move.kind == :swim or rated.swing < best.swing)
+    expect text_of(tab, ".better-swim")
+      == if is_better { "But you have a swim that's worth +{best.swing}." } else { "" }
+    cases_seen.add(is_better)
+    click_cells(tab, [best.move.from, best.move.to])
+    position = position.after(best.move)
+  }
 }

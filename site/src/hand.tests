@@ -9,7 +9,7 @@ import ./rules/pond { scoop, swim }
 
 with test_tabs
 
-const violet_to_move = "Violet to move. Pick a beetle to swim, or a cell of your water to dig."
+const violet_to_move = "Your turn, Violet. Pick a beetle to swim, or one of your cells to dig."
 
 test "two clicks make a scoop or a swim" {
   tab = open_pond()

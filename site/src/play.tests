@@ -77,7 +77,7 @@ test "between friends, Undo takes back one move and drops what's held" {
   start_game(tab, "A friend", 1)
   click_cells(tab, [65, 64, 57, 58, 64])
   tab.click("Undo")
-  expect turns_left(tab) == 23 and text_of(tab, ".prompt").starts_with("Gold to move")
+  expect turns_left(tab) == 23 and text_of(tab, ".prompt").starts_with("Your turn, Gold")
 }
 
 test "a reload keeps the game and the choice about suggestions" {

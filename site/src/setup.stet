@@ -7,9 +7,9 @@ import ./rules/ponds
 
 // Who plays Violet.
 pub table Rival | title: Str    | manner: Str                            | skill: Skill? {
-  dabbler       | "The Dabbler" | "Plays any fair move that it fancies." | :dabbler
-  digger        | "The Digger"  | "Always takes the biggest gain."       | :digger
-  schemer       | "The Schemer" | "Allows for your best reply."          | :schemer
+  dabbler       | "The Dabbler" | "Easy. Picks any of its dozen best moves." | :dabbler
+  digger        | "The Digger"  | "Medium. Always takes the biggest gain."       | :digger
+  schemer       | "The Schemer" | "Hard. Allows for your best reply."          | :schemer
   friend        | "A friend"    | "Take turns on this screen."           | none
 }
 

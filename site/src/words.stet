@@ -16,7 +16,7 @@ pub fn signed(number: Int) -> Text {
 }
 
 pub fn your_turn(team: Team) -> Text {
-  "{team_name(team)} to move. Pick a beetle to swim, or a cell of your water to dig."
+  "Your turn, {team_name(team)}. Pick a beetle to swim, or one of your cells to dig."
 }
 
 pub table where_to(kind: Kind) -> Str {

@@ -49,8 +49,10 @@ pub fn draw_changes(pen: Pen, turn: Turn) {
 pub fn draw_race(pen: Pen, survey: Survey, cell: Cell, seconds: F64) {
   for team in Team.all {
     pen.save()
-    pen.set_line_dash([0.01, 0.19])
-    pen.line_dash_offset = -0.5 * seconds
+
+    // There are four bubbles to a cell, and where the routes overlap they take turns.
+    pen.set_line_dash([0.01, 0.24])
+    pen.line_dash_offset = 0.125 * F64(Int(team)) - 0.5 * seconds
     brush.line(pen, survey.route(team, cell).map(center_of), ink, 0.13)
     brush.stroke(pen, team_color(team), 0.09)
     pen.restore()

@@ -51,3 +51,9 @@ pub fn best_earthworks(game: Game, most: Size) -> List<Rated> {
 fn share_a_cell(a: Move, b: Move) -> Bool {
   [a.from, a.to].any(cell => cell == b.from or cell == b.to)
 }
+
+// The most that any swim gains, or none if there's no swim to make.
+pub fn best_swim(game: Game) -> Int? {
+  beetles = game.survey.pond.cells_of(game.team_to_move())
+  beetles.flat_map(cell => game.moves_from(cell)).map(move => rate(game, move).swing).max()
+}

@@ -13,7 +13,10 @@ pub view Chart() {
   live tallest = max(20, @leads.map(lead => lead.abs()).max() else 0)
 
   <section class="chart">
-    <h2>"The lead, turn by turn"</h2>
+    <header>
+      <h2>"Turn by turn"</h2>
+      <small>{words.standing(play.current.survey.lead(:gold))}</small>
+    </header>
     <svg
       viewBox="0 {-half_height} {turn_count * turn_width} {2.0 * half_height}"
       role="img"

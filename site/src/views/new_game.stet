@@ -36,7 +36,7 @@ pub view NewGame(on.close) {
         "Pond number"
         <input inputmode="numeric" aria-label="Pond number" value={edit @pond}/>
         <small>
-          "Each number has its own banks and beetles. You're in pond {play.settings.pond} now."
+          "Choose from 1 to {ponds.last_number}. You're in pond {play.settings.pond} now."
         </small>
       </label>
       <footer>

@@ -22,6 +22,11 @@ pub view Suggestions() {
       }
       if advice.earthworks.is_empty() { <p>{why_none()}</p> }
     </div>
+    <p class="better-swim">
+      if advice.better_swim is some(swing) {
+        "But you have a swim that's worth {words.signed(swing)}."
+      }
+    </p>
   </section>
 }
 
