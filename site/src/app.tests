@@ -58,8 +58,8 @@ test "the chart has a bar for each turn, on the leader's side and as long as the
   tab = open_pond()
   expect tab.count(css(".chart rect")) == 0
     and tab.name_of(css(".chart svg")) == "The teams are level"
-  moves = [swim(65, 64), swim(86, 87)]
-  click_cells(tab, [65, 64, 86, 87])
+  moves = [swim(65, 64), scoop(87, 73)]
+  click_cells(tab, [65, 64, 87, 73])
   violets_lead = first_pond(moves[..1]).survey.lead(:violet)
   golds_lead = first_pond(moves).survey.lead(:gold)
   expect tab.name_of(css(".chart svg")) == "Gold leads by {golds_lead}"

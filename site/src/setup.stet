@@ -6,11 +6,11 @@ import ./rules/pond { Move }
 import ./rules/ponds
 
 // Who plays Violet.
-pub table Rival | title: Str    | manner: Str                            | skill: Skill? {
+pub table Rival | title: Str    | manner: Str                                | skill: Skill? {
   dabbler       | "The Dabbler" | "Easy. Picks any of its dozen best moves." | :dabbler
-  digger        | "The Digger"  | "Medium. Always takes the biggest gain."       | :digger
-  schemer       | "The Schemer" | "Hard. Allows for your best reply."          | :schemer
-  friend        | "A friend"    | "Take turns on this screen."           | none
+  digger        | "The Digger"  | "Medium. Always takes the biggest gain."   | :digger
+  schemer       | "The Schemer" | "Hard. Allows for your best reply."        | :schemer
+  friend        | "A friend"    | "Take turns on this screen."               | none
 }
 
 Rival is Json

@@ -7,7 +7,7 @@ import ./travel
 pub const team_size = 3
 pub const beetle_count = 2 * team_size
 
-// A beetle can swim for this long in a turn, or to a cell next door however slow that is.
+// A beetle can swim for this long in a turn, which is too short for a bank.
 pub const swim_seconds = 3
 
 pub type Team = gold | violet
@@ -65,6 +65,11 @@ pub fn Pond.can_pile(self, cell: Cell) -> Bool {
   @bed[cell] < mud.high_bank and not @beetles.has(cell)
 }
 
+fn Pond.is_open(self, cell: Cell) -> Bool { @bed[cell] < mud.bank and not @beetles.has(cell) }
+
+// A beetle that's walled in may climb any bank next door, or the banks would as good as bury it.
+fn Pond.is_walled_in(self, cell: Cell) -> Bool { not neighbors[cell].any(next => @is_open(next)) }
+
 // Whether the mud and the beetles leave room for a move. Who may make it is up to the game.
 pub fn Pond.allows(self, move: Move) -> Bool {
   is_next_door = neighbors[move.from].has(move.to)
@@ -72,7 +77,15 @@ pub fn Pond.allows(self, move: Move) -> Bool {
     :scoop => is_next_door and @can_lift(move.from) and @can_pile(move.to)
     :swim => @beetles.has(move.from)
       and not @beetles.has(move.to)
-      and (is_next_door or travel.times_from(@bed, [move.from])[move.to] <= swim_seconds)
+      and ((is_next_door and (@is_open(move.to) or @is_walled_in(move.from)))
+        or travel.times_from(@bed, [move.from])[move.to] <= swim_seconds)
+  }
+}
+
+// However the mud lies, a beetle can move, unless other beetles fill every cell around it.
+pub proof fn mud_never_traps(pond: Pond, from: Cell) {
+  claim if pond.beetles.has(from) and neighbors[from].any(next => not pond.beetles.has(next)) {
+    any to in neighbors[from] { pond.allows(Move { kind: :swim, from, to }) }
   }
 }
 

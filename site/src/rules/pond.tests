@@ -31,8 +31,27 @@ test "a beetle swims one cell of open water, or three of channel" {
   expect not dug.allows(swim(57, 61))
 }
 
-test "a beetle can always climb the bank next door, but not another beetle" {
-  dug = flat_pond().after(scoop(59, 58)).after(scoop(44, 58))
+test "a beetle climbs a bank only when it's walled in" {
+  var dug = flat_pond().after(scoop(59, 58)).after(scoop(44, 58))
+  for wall in [scoop(41, 42), scoop(55, 56), scoop(70, 71)] {
+    expect not dug.allows(swim(57, 58))
+    dug = dug.after(wall)
+  }
+
   expect dug.allows(swim(57, 58))
-  expect not dug.allows(each(swim(57, 43), swim(57, 57), swim(60, 61)))
+}
+
+test "a swim starts at a beetle, and ends at a free cell" {
+  expect not flat_pond().allows(each(swim(57, 43), swim(57, 57), swim(60, 61)))
+}
+
+test "one team has too few beetles to surround the other, so there's always a swim" {
+  for a in 0..cell_count {
+    for b in 0..a {
+      for c in 0..b {
+        touched = Set.of([a, b, c].flat_map(cell => neighbors[cell] + [cell]))
+        expect touched.size > beetle_count
+      }
+    }
+  }
 }

@@ -14,7 +14,8 @@ pub view Help(on.close, children: view()) {
     </p>
     <p>
       <strong>"Swim. "</strong>
-      "Pick one of your beetles, and then any free cell that's next door or within {swim_seconds} seconds."
+      "Pick one of your beetles, and then any free cell that it can reach in {swim_seconds} seconds. "
+      "A bank takes too long, but a beetle that's walled in may climb one."
     </p>
     <p>
       <strong>"Scoop. "</strong>
