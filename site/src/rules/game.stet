@@ -40,6 +40,10 @@ pub fn Game.after(self, move: Move) -> Game {
   claim result.moves == @moves + [move]
   claim result.survey.pond == @survey.pond.after(move)
 
+  // Nobody can move the other team's beetles.
+  spec waiting = @team_to_move().other()
+  claim result.survey.pond.cells_of(waiting) == @survey.pond.cells_of(waiting)
+
   Game { survey: @survey.after(move), moves: copy @moves + [move] }
 }
 

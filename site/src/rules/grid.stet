@@ -77,3 +77,7 @@ pub proof fn has_way_in(cell: Cell) {
   claim neighbors[cell].has(inward[cell]) and neighbors[inward[cell]].has(cell)
   claim cell == middle or steps_from_middle[inward[cell]] < steps_from_middle[cell]
 }
+
+pub proof fn lists_each_cell_once() {
+  claim cells.size == cell_count and every cell: Cell { cells[cell] == cell }
+}

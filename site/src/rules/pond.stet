@@ -97,8 +97,16 @@ pub fn Pond.within_reach(self, from: Cell) -> List<Cell> {
 
   if not @beetles.has(from) { return neighbors[from] }
   times = travel.times_from(@bed, [from])
-  prove every cell: Cell { grid.cells[cell] == cell }
-  grid.cells.filter(to => neighbors[from].has(to) or times[to] <= swim_seconds)
+  var ends = List<Cell>()
+  for to in 0..cell_count {
+    invariant every cell in 0..to {
+      if neighbors[from].has(cell) or times[cell] <= swim_seconds { ends.has(cell) }
+    }
+
+    if neighbors[from].has(to) or times[to] <= swim_seconds { ends.push(to) }
+  }
+
+  ends
 }
 
 pub fn Pond.after(self, move: Move) -> Pond {

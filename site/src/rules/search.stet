@@ -37,6 +37,10 @@ pub fn ranked_moves(game: Game) -> List<Rated> {
 
 // The scoops that gain the most. No two share a cell, so that each is a different idea.
 pub fn best_earthworks(game: Game, most: Size) -> List<Rated> {
+  claim every rated in result {
+    rated.move.kind == :scoop and game.allows(rated.move) and true_swing(game, rated.move) > 0
+  }
+
   var chosen = List<Rated>()
   for rated in ranked_moves(game) {
     if chosen.size == most or rated.swing <= 0 { break }

@@ -58,6 +58,9 @@ pub fn Survey.lead(self, team: Team) -> Int { @held_by(team) - @held_by(team.oth
 
 // The cells that have another owner in the later survey.
 pub fn Survey.changes(self, later: Survey) -> List<Cell> {
+  claim every cell: Cell { result.has(cell) == (@owner(cell) != later.owner(cell)) }
+
+  proof grid.lists_each_cell_once()
   grid.cells.filter(cell => @owner(cell) != later.owner(cell))
 }
 
