@@ -108,3 +108,15 @@ test "a move can be begun, dropped, made and undone from the keyboard" {
   tab.press("u")
   expect turns_left(tab) == 24
 }
+
+test "of two fingers, only the later one makes a move" {
+  tab = open_pond()
+  click_cells(tab, [65])
+  (first, second) = (pixel_of(tab, 64), pixel_of(tab, 66))
+  tab.finger_down(canvas, first.0, first.1)
+  tab.finger_down(canvas, second.0, second.1, finger: 2)
+  tab.finger_up()
+  expect turns_left(tab) == 24
+  tab.finger_up(finger: 2)
+  expect turns_left(tab) == 23
+}

@@ -95,6 +95,11 @@ pub fn expect_shows(tab: BrowserTab, survey: Survey) {
 
   expect tab.texts(css(".tally strong")) == ["{survey.held_by(:gold)}", "{survey.held_by(:violet)}"]
   expect tab.texts(css(".countdown small")) == ["{survey.held_by(none)} neutral"]
+  cell_width = tab.bounding_box(css(".shares")).width / F64(grid.cell_count)
+  for team in pond.Team.all {
+    width = tab.bounding_box(css(".shares .{team.name}")).width
+    expect (width / cell_width).round() == F64(survey.held_by(team))
+  }
 }
 
 pub fn point_at_cell(tab: BrowserTab, cell: Cell) {

@@ -121,3 +121,14 @@ test "the game goes on when nothing more can be saved" {
   wait(2s)
   expect turns_left(tab) == 21
 }
+
+test "a new game leaves nothing of the one that was under way" {
+  tab = open_page()
+  wait(2s)
+  click_cells(tab, [57])
+  start_game(tab, "A friend", 9999)
+  wait(3s)
+  expect turns_left(tab) == 24 and tab.is_disabled("Undo")
+  expect text_of(tab, ".prompt").starts_with("Your turn, Violet")
+  expect_shows(tab, Game(ponds.numbered(9999)).survey)
+}

@@ -50,6 +50,11 @@ test "each team's bubbles follow its own quickest route" {
   (gold, violet) = ("#ffcb47", "#be8cff")
   expect colors_across(tab, 64).has(violet) and not colors_across(tab, 64).has(gold)
   expect colors_across(tab, 20).has(gold) and not colors_across(tab, 59).has(gold)
+
+  // Gold's tag says "12 s", so it's wider than Violet's, which says "6 s".
+  (x, y) = pixel_of(tab, 63)
+  above = List.filled_by(52, step => hex(tab.color_at(canvas, x + F64(2 * step - 52), y - 46.5)))
+  expect above.count(color => color == gold) > above.count(color => color == violet) > 0
 }
 
 test "with reduced motion, a move is all there at the next frame" {
