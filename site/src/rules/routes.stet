@@ -101,8 +101,6 @@ pub proof fn is_never_far(bed: Bed, times: Times, from: Cell, to: Cell) {
 
   is_near_middle(bed, times, from)
   is_near_middle(bed, times, to)
-  grid.has_way_in(from)
-  grid.has_way_in(to)
 }
 
 proof fn is_near_middle(bed: Bed, times: Times, cell: Cell) {
@@ -111,8 +109,5 @@ proof fn is_near_middle(bed: Bed, times: Times, cell: Cell) {
   decreases steps_from_middle[cell]
 
   grid.has_way_in(cell)
-  if cell != middle {
-    grid.has_way_in(grid.inward[cell])
-    is_near_middle(bed, times, grid.inward[cell])
-  }
+  if cell != middle { is_near_middle(bed, times, grid.inward[cell]) }
 }

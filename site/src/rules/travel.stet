@@ -18,6 +18,7 @@ pub fn times_from(bed: Bed, starts: [Cell]) -> Times {
   // A sweep carries news quickly in its own direction only, so they go down and up by turns.
   var is_upward = false
   loop {
+    // A time may still be too long, but it's never one that no route could achieve.
     invariant is_on_track(bed, starts, times)
     decreases times.sum()
 
@@ -52,7 +53,6 @@ fn sweep(bed: Bed, starts: [Cell], edit times: Times, is_upward: Bool) -> Bool {
 
   var has_changed = false
   for step in 0..cell_count {
-    invariant is_on_track(bed, starts, times)
     invariant times.sum() + (if has_changed { 1 } else { 0 }) <= (old times).sum()
     invariant has_changed or every done: Cell {
       if (if is_upward { grid.opposite(done) } else { done }) < step {
