@@ -71,6 +71,37 @@ pub const inward: List<Cell> = List.filled_by(
   cell => neighbors[cell].min_by(next => steps_from_middle[next]) else middle,
 )
 
+// Cells are neighbors just when they touch: side by side in a row, or half a cell along in the
+// next.
+pub proof fn neighbors_touch(a: Cell, b: Cell) {
+  spec rows = (spots[a].row - spots[b].row).abs()
+  spec columns = (spots[a].column - spots[b].column).abs()
+  claim neighbors[a].has(b) == ((rows == 0 and columns == 2) or (rows == 1 and columns == 1))
+}
+
+pub proof fn neighbors_are_mutual(a: Cell, b: Cell) {
+  claim neighbors[a].has(b) == neighbors[b].has(a)
+
+  neighbors_touch(a, b)
+  neighbors_touch(b, a)
+}
+
+// The fewest steps from one cell to another. Each row crossed takes a step and covers a column, and
+// a step along a row covers two.
+pub spec fn distance(a: Cell, b: Cell) -> Int {
+  rows = (spots[a].row - spots[b].row).abs()
+  columns = (spots[a].column - spots[b].column).abs()
+  rows + max(0, columns - rows) / 2
+}
+
+// A step from `here` to `next` gets at most one cell further from anywhere.
+pub proof fn steps_add_up(start: Cell, here: Cell, next: Cell) {
+  require neighbors[next].has(here)
+  claim distance(start, next) <= distance(start, here) + 1
+
+  neighbors_touch(next, here)
+}
+
 // The pond is all one piece, since each cell but the middle one has a neighbor that's further in.
 pub proof fn has_way_in(cell: Cell) {
   claim 0 <= steps_from_middle[cell] <= radius

@@ -19,3 +19,8 @@ pub table seconds_to_enter(scoops: Scoops) -> Int {
   2 => 9
   3 => 18
 }
+
+// More mud is always slower, so lifting a scoop never slows a cell and piling one never speeds it.
+pub proof fn mud_only_slows(less: Scoops, more: Scoops) {
+  claim if less < more { 0 < seconds_to_enter(less) < seconds_to_enter(more) }
+}

@@ -2,6 +2,7 @@
 import json { Json }
 import ./grid { Cell, cell_count, neighbors }
 import ./mud { Bed }
+import ./routes { duration, is_route }
 import ./travel
 
 pub const team_size = 3
@@ -70,15 +71,57 @@ fn Pond.is_open(self, cell: Cell) -> Bool { @bed[cell] < mud.bank and not @beetl
 // A beetle that's walled in may climb any bank next door, or the banks would as good as bury it.
 fn Pond.is_walled_in(self, cell: Cell) -> Bool { not neighbors[cell].any(next => @is_open(next)) }
 
+// The next two are the rules as a player is told them. They use none of the code's helpers or
+// limits, so that a slip in one of those can't change the rule too.
+pub spec fn is_fair_scoop(pond: Pond, from: Cell, to: Cell) -> Bool {
+  neighbors[from].has(to)
+    and pond.bed[from] >= 1
+    and pond.bed[to] <= 2
+    and every cell in pond.beetles { cell != from and cell != to }
+}
+
+pub spec fn is_fair_swim(pond: Pond, from: Cell, to: Cell) -> Bool {
+  is_in_time = any route: [Cell] {
+    is_route(route, [from], to) and duration(pond.bed, route) <= 3
+  }
+
+  has_no_way_out = every next in neighbors[from] { pond.bed[next] >= 2 or pond.beetles.has(next) }
+  pond.beetles.has(from)
+    and not pond.beetles.has(to)
+    and (is_in_time or (has_no_way_out and neighbors[from].has(to)))
+}
+
 // Whether the mud and the beetles leave room for a move. Who may make it is up to the game.
 pub fn Pond.allows(self, move: Move) -> Bool {
+  claim if move.kind == :scoop { result == is_fair_scoop(self, move.from, move.to) }
+  claim if move.kind == :swim { result == is_fair_swim(self, move.from, move.to) }
+
   is_next_door = neighbors[move.from].has(move.to)
+  proof if is_next_door { routes.has_route_next_door(@bed, move.from, move.to) }
   match move.kind {
     :scoop => is_next_door and @can_lift(move.from) and @can_pile(move.to)
     :swim => @beetles.has(move.from)
       and not @beetles.has(move.to)
       and ((is_next_door and (@is_open(move.to) or @is_walled_in(move.from)))
         or travel.times_from(@bed, [move.from])[move.to] <= swim_seconds)
+  }
+}
+
+// Nothing leaps across the pond. Only a swim goes past the next cell, and then it goes at most
+// three and ends in a channel.
+pub proof fn moves_stay_close(pond: Pond, move: Move) {
+  require pond.allows(move)
+
+  spec steps = grid.distance(move.from, move.to)
+  claim steps <= 1 or (steps <= 3 and move.kind == :swim and pond.bed[move.to] == mud.channel)
+
+  grid.neighbors_touch(move.from, move.to)
+  prove every route: [Cell] {
+    if is_route(route, [move.from], move.to) and move.from != move.to {
+      duration(pond.bed, route) >= steps - 1 + mud.seconds_to_enter(pond.bed[move.to])
+    }
+  } by {
+    routes.distance_takes_time(pond.bed, route, move.from, move.to)
   }
 }
 

@@ -111,3 +111,23 @@ proof fn is_near_middle(bed: Bed, times: Times, cell: Cell) {
   grid.has_way_in(cell)
   if cell != middle { is_near_middle(bed, times, grid.inward[cell]) }
 }
+
+pub proof fn has_route_next_door(bed: Bed, from: Cell, to: Cell) {
+  require neighbors[from].has(to)
+  claim is_route([from, to], [from], to) and duration(bed, [from, to]) == seconds_to_enter(bed[to])
+
+  grid.neighbors_are_mutual(from, to)
+}
+
+// A route pays for the cell that it ends in, and at least a second for each one on the way.
+pub proof fn distance_takes_time(bed: Bed, route: [Cell], from: Cell, to: Cell) {
+  require is_route(route, [from], to)
+  claim duration(bed, route) >= grid.distance(from, to)
+  claim from == to
+    or duration(bed, route) >= grid.distance(from, to) - 1 + seconds_to_enter(bed[to])
+
+  if route.size > 1 {
+    distance_takes_time(bed, route[..route.size - 1], from, route[route.size - 2])
+    grid.steps_add_up(from, route[route.size - 2], to)
+  }
+}
