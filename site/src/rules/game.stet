@@ -1,6 +1,6 @@
 // Whose turn it is, what they may do with it, and who has won.
 import ./grid { Cell, cell_count }
-import ./pond { Move, Pond, Team }
+import ./pond { Move, Pond, Team, is_fair_scoop, is_fair_swim }
 import ./territory { Survey }
 
 pub const turn_count = 24
@@ -8,7 +8,11 @@ pub const turn_count = 24
 pub type Game { pub readonly survey: Survey, pub readonly moves: List<Move> }
   claim @moves.size <= turn_count
 
-pub fn Game.new(take pond: Pond) -> Game { Game { survey: Survey(pond), moves: [] } }
+pub fn Game.new(take pond: Pond) -> Game {
+  claim identical(result.survey.pond, pond) and result.moves.is_empty()
+
+  Game { survey: Survey(pond), moves: [] }
+}
 
 // Violet opens, so Gold has the last word.
 pub fn Game.team_to_move(self) -> Team {
@@ -25,7 +29,27 @@ pub fn Game.is_settling(self, cell: Cell) -> Bool {
   last.kind == :scoop and (cell == last.from or cell == last.to)
 }
 
+// Who may make which move, as a player is told it. This uses none of the helpers above.
+spec fn is_by_the_rules(game: Game, move: Move) -> Bool {
+  (pond, turns_taken) = (game.survey.pond, game.moves.size)
+  is_golds_turn = turns_taken % 2 == 1
+  if turns_taken >= 24 { return false }
+  if move.kind == :swim {
+    own_beetles = if is_golds_turn { pond.beetles[..3] } else { pond.beetles[3..] }
+    return is_fair_swim(pond, move.from, move.to) and own_beetles.has(move.from)
+  }
+
+  (gold, violet) = (game.survey.seconds(:gold, move.from), game.survey.seconds(:violet, move.from))
+  is_own_cell = if is_golds_turn { gold < violet } else { violet < gold }
+  is_fresh_mud = game.moves.last() is some(last)
+    and last.kind == :scoop
+    and any cell in [move.from, move.to] { cell == last.from or cell == last.to }
+  is_fair_scoop(pond, move.from, move.to) and is_own_cell and not is_fresh_mud
+}
+
 pub fn Game.allows(self, move: Move) -> Bool {
+  claim result == is_by_the_rules(self, move)
+
   if @is_frozen() or not @survey.pond.allows(move) { return false }
   match move.kind {
     :swim => @survey.pond.cells_of(@team_to_move()).has(move.from)
@@ -39,6 +63,10 @@ pub fn Game.after(self, move: Move) -> Game {
   require @allows(move)
   claim result.moves == @moves + [move]
   claim result.survey.pond == @survey.pond.after(move)
+
+  // Nobody moves twice in a row, and nobody can just reverse the other's move.
+  claim result.team_to_move() != @team_to_move()
+  claim not result.allows(Move { kind: move.kind, from: move.to, to: move.from })
 
   // Nobody can move the other team's beetles.
   spec waiting = @team_to_move().other()

@@ -20,6 +20,14 @@ test "a scoop settles for one turn" {
   expect not game.allows(scoop(46, 47))
 }
 
+test "a swim stirs up no mud, so the cell that a beetle has left can be dug or piled on at once" {
+  // Violet's beetle leaves 62 by a channel, and that leaves the cell to Gold's beetle in 61.
+  pond =
+    Pond([43, 61, 72, 79, 62, 50]).after(scoop(63, 48)).after(scoop(64, 49)).after(scoop(78, 77))
+  game = Game(pond.after(scoop(65, 66))).after(swim(62, 65))
+  expect game.allows(each(scoop(62, 47), scoop(47, 62)))
+}
+
 test "the pond freezes after 24 turns, and the greater territory wins" {
   expect played(paddling(23)).outcome() == :playing
   expect played(paddling(24)).outcome() == :drawn

@@ -55,6 +55,9 @@ pub fn Pond.new(beetles: [Cell; beetle_count]) -> Pond {
 }
 
 pub fn Pond.cells_of(self, team: Team) -> [Cell] {
+  // Each beetle counts for the team whose color it's drawn in, and for no other.
+  claim every beetle: Beetle { result.has(@beetles[beetle]) == (team_of(beetle) == team) }
+
   if team == :gold { @beetles[..team_size] } else { @beetles[team_size..] }
 }
 
