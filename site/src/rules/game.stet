@@ -99,7 +99,9 @@ pub fn Game.moves_from(self, from: Cell) -> List<Move> {
 
 pub fn Game.legal_moves(self) -> List<Move> {
   claim every move: Move { result.has(move) == @allows(move) }
+  claim result.is_empty() == @is_frozen()
 
+  proof if not @is_frozen() { always_has_a_swim(self) }
   var moves = List<Move>()
   for from in 0..cell_count {
     invariant every move: Move { moves.has(move) == (move.from < from and @allows(move)) }
@@ -108,6 +110,14 @@ pub fn Game.legal_moves(self) -> List<Move> {
   }
 
   moves
+}
+
+// Nobody is ever stuck before the freeze, since one of their beetles can always swim.
+pub proof fn always_has_a_swim(game: Game) {
+  require not game.is_frozen()
+  claim any move: Move { move.kind == :swim and game.allows(move) }
+
+  pond.team_can_swim(game.survey.pond, game.team_to_move())
 }
 
 pub type Outcome = playing | won(Team) | drawn

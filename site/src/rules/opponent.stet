@@ -1,6 +1,6 @@
 // How the computer chooses its move.
 import random
-import ./game { Game }
+import ./game { Game, always_has_a_swim }
 import ./pond { Move }
 import ./search { Rated, true_swing }
 
@@ -9,8 +9,9 @@ pub type Skill = dabbler | digger | schemer
 // The Dabbler and the Schemer both choose among this many of the best moves.
 const shortlist_size = 12
 
-// This is none when there's no move to make. The same seed always gives the same choice.
+// This is none only once the pond has frozen. The same seed always gives the same choice.
 pub fn choose(game: Game, skill: Skill, seed: Int) -> Move? {
+  claim (result is none) == game.is_frozen()
   claim if result is some(chosen) {
     game.allows(chosen)
   } else {
@@ -23,6 +24,7 @@ pub fn choose(game: Game, skill: Skill, seed: Int) -> Move? {
     }
   }
 
+  proof if not game.is_frozen() { always_has_a_swim(game) }
   var shortlist = search.ranked_moves(game)
   shortlist.truncate(shortlist_size)
   if shortlist.is_empty() { return none }

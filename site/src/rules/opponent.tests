@@ -1,3 +1,4 @@
+import ./pond { Pond, scoop, swim }
 import ./ponds
 
 fn play_out(number: ponds.Number, gold: Skill, violet: Skill) -> Game {
@@ -26,4 +27,12 @@ test "each skill outscores the one below it over a match" {
 test "good play has both swims and scoops in it" {
   moves = play_out(each(1..=3), :digger, :digger).moves
   expect 4 <= moves.count(move => move.kind == :scoop) <= 20
+}
+
+test "a team that's cornered behind beetles and banks still has a move, and every rival finds one" {
+  // Violet is at the pond's left end. Gold's beetles and two banks fill every way out.
+  game = Game(Pond([41, 56, 27, 40, 54, 55]).after(scoop(71, 70)).after(scoop(83, 69)))
+  swims = game.legal_moves().filter(move => move.kind == :swim)
+  expect swims == [swim(54, 69), swim(55, 69), swim(55, 70)]
+  expect choose(game, each(Skill.all), 1) is some(move) and game.allows(move)
 }

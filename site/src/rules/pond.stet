@@ -1,5 +1,6 @@
 // The pond's mud and beetles, and the two moves that change them.
 import json { Json }
+import ./crowding
 import ./grid { Cell, cell_count, neighbors }
 import ./mud { Bed }
 import ./routes { duration, is_route }
@@ -133,6 +134,19 @@ pub proof fn mud_never_traps(pond: Pond, from: Cell) {
   claim if pond.beetles.has(from) and neighbors[from].any(next => not pond.beetles.has(next)) {
     any to in neighbors[from] { pond.allows(Move { kind: :swim, from, to }) }
   }
+}
+
+// Beetles can close in one of a team's, but never all three.
+pub proof fn team_can_swim(pond: Pond, team: Team) {
+  claim any from in pond.cells_of(team) {
+    any to in neighbors[from] { pond.allows(Move { kind: :swim, from, to }) }
+  }
+
+  spec (own, others) = (pond.cells_of(team), pond.cells_of(team.other()))
+  crowding.leaves_a_way_out([own[0], own[1], own[2], others[0], others[1], others[2]])
+  mud_never_traps(pond, own[0])
+  mud_never_traps(pond, own[1])
+  mud_never_traps(pond, own[2])
 }
 
 // The only cells where a move from this one could end, which spares a search from trying them all.
