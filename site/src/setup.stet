@@ -25,6 +25,9 @@ Saved is Json
 
 // A save that has an illegal move starts its pond afresh.
 pub fn Saved.resume(self) -> Game {
+  spec numbered = ponds.numbered(@settings.pond)
+  claim identical(result, game.reached(numbered, @moves) else Game(numbered))
+
   start = ponds.numbered(@settings.pond)
   game.replay(start, @moves) else Game(start)
 }

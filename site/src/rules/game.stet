@@ -134,13 +134,40 @@ pub fn Game.outcome(self) -> Outcome {
   if lead > 0 { :won(:gold) } else if lead < 0 { :won(:violet) } else { :drawn }
 }
 
+// The game that players would reach by making these moves one at a time, if each is legal by then.
+pub spec fn reached(start: Pond, moves: [Move]) -> Game? {
+  claim if result is some(game) { game.moves == moves }
+
+  last = moves.last() else return Game(start)
+  before = try reached(start, moves[..moves.size - 1])
+  if before.allows(last) { before.after(last) } else { none }
+}
+
 // Plays the moves in order, and gives none if one of them breaks the rules.
 pub fn replay(take pond: Pond, moves: [Move]) -> Game? {
+  claim identical(result, reached(pond, moves))
+
   var game = Game(pond)
-  for move in moves {
+  for at, move in moves {
+    invariant identical(some(game), reached(pond, moves[..at]))
+
     if not game.allows(move) { return none }
     game = game.after(move)
   }
 
   game
+}
+
+// A game's moves always lead back to it, so they're all that a save needs.
+pub proof fn moves_tell_all(start: Pond, game: Game, move: Move) {
+  require identical(reached(start, game.moves), some(game)) and game.allows(move)
+  claim identical(reached(start, game.after(move).moves), some(game.after(move)))
+}
+
+// Undo plays the first few moves again, and they're never refused.
+pub proof fn can_go_back(start: Pond, moves: [Move], kept: Size) {
+  require reached(start, moves) is not none and kept <= moves.size
+  claim reached(start, moves[..kept]) is not none
+
+  if kept < moves.size { can_go_back(start, moves[..moves.size - 1], kept) }
 }

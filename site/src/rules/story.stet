@@ -1,25 +1,56 @@
 // What each turn did, for the page to tell.
-import ./game { Game }
+import ./game { Game, reached }
 import ./grid { Cell }
 import ./pond { Move, Pond, Team }
 import ./territory { Survey }
 
 pub data Turn { team: Team, move: Move, before: Survey, after: Survey }
 
+spec fn tells(turn: Turn, game: Game, move: Move) -> Bool {
+  turn.team == game.team_to_move()
+    and turn.move == move
+    and game.allows(move)
+    and identical(turn.before, game.survey)
+    and identical(turn.after, game.after(move).survey)
+}
+
 pub fn Turn.new(game: Game, move: Move) -> Turn {
   require game.allows(move)
+  claim tells(result, game, move)
 
   Turn { team: game.team_to_move(), move, before: game.survey, after: game.survey.after(move) }
 }
 
-pub fn Turn.changes(self) -> List<Cell> { @before.changes(@after) }
+pub fn Turn.changes(self) -> List<Cell> {
+  claim every cell: Cell {
+    result.has(cell) == (@before.owner(cell) != @after.owner(cell))
+  }
 
-pub fn Turn.swing(self) -> Int { @before.swing(@after, @team) }
+  claim result.size == grid.cells.count(cell => @before.owner(cell) != @after.owner(cell))
+
+  @before.changes(@after)
+}
+
+pub fn Turn.swing(self) -> Int {
+  claim result == @after.lead(@team) - @before.lead(@team)
+
+  @before.swing(@after, @team)
+}
 
 // `moves` has to be a legal game in this pond.
 pub fn turns(take pond: Pond, moves: [Move]) -> List<Turn> {
+  claim result.size == moves.size
+  claim every at, turn in result {
+    reached(pond, moves[..at]) is some(before) and tells(turn, before, moves[at])
+  }
+
   var game = Game(pond), told = List<Turn>()
-  for move in moves {
+  for done, move in moves {
+    invariant told.size == done and identical(some(game), reached(pond, moves[..done]))
+    invariant every at, turn in told {
+      reached(pond, moves[..at]) is some(before) and tells(turn, before, moves[at])
+    }
+
     told.push(Turn(game, move))
     game = game.after(move)
   }
@@ -29,6 +60,19 @@ pub fn turns(take pond: Pond, moves: [Move]) -> List<Turn> {
 
 // The scoop that gained the most, if any gained at all, with its turn's number, counted from 1.
 pub fn best_scoop(told: [Turn]) -> (Int, Turn)? {
+  claim if result is some((number, best)) {
+    1 <= number <= told.size
+      and identical(best, told[number - 1])
+      and best.move.kind == :scoop
+      and best.swing() > 0
+  }
+
+  claim every turn in told {
+    if turn.move.kind == :scoop and turn.swing() > 0 {
+      result is some((_, best)) and turn.swing() <= best.swing()
+    }
+  }
+
   var best: (Int, Turn)? = none, most = 0
   for index, turn in told {
     if turn.move.kind == :scoop and turn.swing() > most {
