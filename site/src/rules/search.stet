@@ -32,7 +32,29 @@ pub fn ranked_moves(game: Game) -> List<Rated> {
     }
   }
 
+  claim every move: Move {
+    if game.allows(move) {
+      any rated in result { rated.move == move }
+    }
+  }
+
+  claim every later in 0..result.size {
+    every earlier in 0..later { result[earlier].swing >= result[later].swing }
+  }
+
   game.legal_moves().map(move => rate(game, move)).sorted_by(rated => -rated.swing)
+}
+
+spec fn overlap(a: Move, b: Move) -> Bool {
+  a.from == b.from or a.from == b.to or a.to == b.from or a.to == b.to
+}
+
+spec fn are_in_order_and_apart(list: [Rated]) -> Bool {
+  every later in 0..list.size {
+    every earlier in 0..later {
+      list[earlier].swing >= list[later].swing and not overlap(list[earlier].move, list[later].move)
+    }
+  }
 }
 
 // The scoops that gain the most. No two share a cell, so that each is a different idea.
@@ -41,8 +63,40 @@ pub fn best_earthworks(game: Game, most: Size) -> List<Rated> {
     rated.move.kind == :scoop and game.allows(rated.move) and true_swing(game, rated.move) > 0
   }
 
+  claim result.size <= most
+  claim every rated in result { rated.swing == true_swing(game, rated.move) }
+  claim are_in_order_and_apart(result)
+
+  // A scoop that gains something is left out only if it overlaps one that's as good, or if the list
+  // is full of ones that are.
+  claim every move: Move {
+    if move.kind == :scoop and game.allows(move) and true_swing(game, move) > 0 {
+      gain = true_swing(game, move)
+      (any rated in result { rated.swing >= gain and overlap(rated.move, move) })
+        or (result.size == most and every rated in result { rated.swing >= gain })
+    }
+  }
+
+  // So nobody who takes the first one misses a better scoop, and an empty list means there's none.
+  claim every move: Move {
+    if most > 0 and move.kind == :scoop and game.allows(move) and true_swing(game, move) > 0 {
+      result.size > 0 and true_swing(game, move) <= result[0].swing
+    }
+  }
+
   var chosen = List<Rated>()
-  for rated in ranked_moves(game) {
+  ranked = ranked_moves(game)
+  for at, rated in ranked {
+    invariant chosen.size <= most and are_in_order_and_apart(chosen)
+    invariant every kept in chosen {
+      every rest in at..ranked.size { kept.swing >= ranked[rest].swing }
+    }
+
+    invariant every seen in ranked[..at] {
+      seen.move.kind == :swim
+        or any kept in chosen { kept.swing >= seen.swing and overlap(kept.move, seen.move) }
+    }
+
     if chosen.size == most or rated.swing <= 0 { break }
     if rated.move.kind == :scoop and not chosen.any(other => share_a_cell(other.move, rated.move)) {
       chosen.push(rated)
@@ -58,6 +112,23 @@ fn share_a_cell(a: Move, b: Move) -> Bool {
 
 // The most that any swim gains, or none if there's no swim to make.
 pub fn best_swim(game: Game) -> Int? {
+  claim every move: Move {
+    if move.kind == :swim and game.allows(move) {
+      result is some(most) and true_swing(game, move) <= most
+    }
+  }
+
+  claim if result is some(most) {
+    any move: Move {
+      move.kind == :swim and game.allows(move) and true_swing(game, move) == most
+    }
+  }
+
   beetles = game.survey.pond.cells_of(game.team_to_move())
-  beetles.flat_map(cell => game.moves_from(cell)).map(move => rate(game, move).swing).max()
+  swims = beetles.flat_map(cell => game.moves_from(cell))
+  prove every move: Move {
+    swims.has(move) == (move.kind == :swim and game.allows(move))
+  }
+
+  swims.map(move => rate(game, move).swing).max()
 }
