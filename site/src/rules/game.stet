@@ -82,6 +82,7 @@ pub fn Game.move_between(self, from: Cell, to: Cell) -> Move {
 
 pub fn Game.moves_from(self, from: Cell) -> List<Move> {
   claim every move: Move { result.has(move) == (move.from == from and @allows(move)) }
+  claim result.all_distinct(move => move)
 
   ends = @survey.pond.within_reach(from)
   var moves = List<Move>()
@@ -99,6 +100,7 @@ pub fn Game.moves_from(self, from: Cell) -> List<Move> {
 
 pub fn Game.legal_moves(self) -> List<Move> {
   claim every move: Move { result.has(move) == @allows(move) }
+  claim result.all_distinct(move => move)
   claim result.is_empty() == @is_frozen()
 
   proof if not @is_frozen() { always_has_a_swim(self) }

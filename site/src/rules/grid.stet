@@ -86,6 +86,10 @@ pub proof fn neighbors_are_mutual(a: Cell, b: Cell) {
   neighbors_touch(b, a)
 }
 
+pub proof fn lists_each_neighbor_once(cell: Cell) {
+  claim neighbors[cell].all_distinct(next => next)
+}
+
 // The fewest steps from one cell to another. Each row crossed takes a step and covers a column, and
 // a step along a row covers two.
 pub spec fn distance(a: Cell, b: Cell) -> Int {

@@ -24,6 +24,12 @@ test "each skill outscores the one below it over a match" {
   expect lead > 0
 }
 
+test "over many seeds, the Dabbler picks every one of its dozen best moves" {
+  game = Game(ponds.numbered(1))
+  picks = List.filled_by(60, seed => choose(game, :dabbler, seed))
+  expect search.ranked_moves(game)[..12].all(rated => picks.has(rated.move))
+}
+
 test "good play has both swims and scoops in it" {
   moves = play_out(each(1..=3), :digger, :digger).moves
   expect 4 <= moves.count(move => move.kind == :scoop) <= 20

@@ -155,10 +155,14 @@ pub fn Pond.within_reach(self, from: Cell) -> List<Cell> {
     if move.from == from and @allows(move) { result.has(move.to) }
   }
 
+  claim result.all_distinct(to => to)
+
+  proof grid.lists_each_neighbor_once(from)
   if not @beetles.has(from) { return neighbors[from] }
   times = travel.times_from(@bed, [from])
   var ends = List<Cell>()
   for to in 0..cell_count {
+    invariant ends.all_distinct(end => end) and every end in ends { end < to }
     invariant every cell in 0..to {
       if neighbors[from].has(cell) or times[cell] <= swim_seconds { ends.has(cell) }
     }

@@ -38,6 +38,7 @@ pub fn ranked_moves(game: Game) -> List<Rated> {
     }
   }
 
+  claim result.all_distinct(rated => rated.move)
   claim every later in 0..result.size {
     every earlier in 0..later { result[earlier].swing >= result[later].swing }
   }
