@@ -94,6 +94,31 @@ spec fn route_to(bed: Bed, starts: [Cell], times: Times, end: Cell) -> [Cell] {
   route_to(bed, starts, times, before) + [end]
 }
 
+// Read from its end, the route always goes back to the neighbor that's reached soonest.
+pub spec fn retraces(route: [Cell], times: Times) -> Bool {
+  route.size > 0
+    and times[route[0]] <= 0
+    and every i in 1..route.size { came_from(times, route[i], route[i - 1]) }
+}
+
+pub spec fn came_from(times: Times, cell: Cell, before: Cell) -> Bool {
+  times[cell] > 0
+    and neighbors[cell].has(before)
+    and every next in neighbors[cell] { times[before] <= times[next] }
+}
+
+// By induction on the route, each of whose steps takes just the time between its two cells.
+pub proof fn retracing_is_quickest(bed: Bed, starts: [Cell], times: Times, route: [Cell]) {
+  require is_solution(bed, starts, times) and retraces(route, times)
+
+  spec end = route[route.size - 1]
+  claim is_route(route, starts, end) and duration(bed, route) == times[end]
+
+  if route.size > 1 {
+    retracing_is_quickest(bed, starts, times, route[..route.size - 1])
+  }
+}
+
 // No bank is a wall, so any cell can be reached from any other, by way of the middle.
 pub proof fn is_never_far(bed: Bed, times: Times, from: Cell, to: Cell) {
   require has_no_shortcut(bed, times)

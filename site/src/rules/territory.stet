@@ -1,7 +1,7 @@
 // Who owns each cell, and what a move is worth.
 import ./grid { Cell, cell_count }
 import ./pond { Move, Pond, Team }
-import ./routes { Times, is_cheapest }
+import ./routes { Times, duration, is_cheapest, is_route, is_solution }
 import ./travel
 
 // A cell that belongs to none is neutral.
@@ -15,6 +15,8 @@ pub type Survey { pub readonly pond: Pond, gold_times: Times, violet_times: Time
   claim every cell: Cell {
     is_cheapest(@pond.bed, @pond.cells_of(:violet), cell, @violet_times[cell])
   }
+  claim is_solution(@pond.bed, @pond.cells_of(:gold), @gold_times)
+  claim is_solution(@pond.bed, @pond.cells_of(:violet), @violet_times)
 
 pub fn Survey.new(take pond: Pond) -> Survey {
   claim identical(result.pond, pond)
@@ -26,6 +28,7 @@ pub fn Survey.new(take pond: Pond) -> Survey {
 
 pub fn Survey.after(self, move: Move) -> Survey {
   require @pond.allows(move)
+  claim identical(result.pond, @pond.after(move))
 
   Survey(@pond.after(move))
 }
@@ -37,7 +40,13 @@ pub fn Survey.seconds(self, team: Team, cell: Cell) -> Int {
 }
 
 pub fn Survey.route(self, team: Team, cell: Cell) -> List<Cell> {
-  travel.quickest_route(if team == :gold { @gold_times } else { @violet_times }, cell)
+  claim is_route(result, @pond.cells_of(team), cell)
+  claim duration(@pond.bed, result) == @seconds(team, cell)
+
+  times = if team == :gold { @gold_times } else { @violet_times }
+  route = travel.quickest_route(times, cell)
+  proof routes.retracing_is_quickest(@pond.bed, @pond.cells_of(team), times, route)
+  route
 }
 
 pub fn Survey.owner(self, cell: Cell) -> Owner {
@@ -55,6 +64,19 @@ pub fn Survey.owner(self, cell: Cell) -> Owner {
 pub fn Survey.held_by(self, owner: Owner) -> Int { grid.cells.count(cell => @owner(cell) == owner) }
 
 pub fn Survey.lead(self, team: Team) -> Int { @held_by(team) - @held_by(team.other()) }
+
+// The score counts each cell just once, and a lead for one team is as large a loss for the other.
+pub proof fn score_adds_up(survey: Survey) {
+  spec (gold, violet) = (survey.held_by(:gold), survey.held_by(:violet))
+  claim gold
+    == grid.cells.count(cell => survey.seconds(:gold, cell) < survey.seconds(:violet, cell))
+  claim violet
+    == grid.cells.count(cell => survey.seconds(:violet, cell) < survey.seconds(:gold, cell))
+  claim gold + violet + survey.held_by(none) == 123
+  claim survey.lead(:gold) == gold - violet and survey.lead(:violet) == violet - gold
+
+  grid.lists_each_cell_once()
+}
 
 // The cells that have another owner in the later survey.
 pub fn Survey.changes(self, later: Survey) -> List<Cell> {

@@ -9,6 +9,7 @@ const not_reached = 1000
 pub fn times_from(bed: Bed, starts: [Cell]) -> Times {
   require starts.size > 0
   claim every cell: Cell { routes.is_cheapest(bed, starts, cell, result[cell]) }
+  claim routes.is_solution(bed, starts, result)
   claim terminates
   claim never panics
 
@@ -82,8 +83,13 @@ fn soonest_neighbor(times: Times, cell: Cell) -> Int {
 
 // One of the quickest routes to `end`, from its start. `times` has to come from `times_from`.
 pub fn quickest_route(times: Times, end: Cell) -> List<Cell> {
+  claim routes.retraces(result, times) and result.last() == end
+
   var route: List<Cell> = [end], cell = end
   while times[cell] > 0 {
+    invariant route.first() == end and route.last() == cell
+    invariant every i in 1..route.size { routes.came_from(times, route[i - 1], route[i]) }
+
     cell = neighbors[cell].min_by(next => times[next]) else panic("every cell has a neighbor")
     route.push(cell)
   }
