@@ -31,10 +31,23 @@ pub fn open_pond() -> BrowserTab {
   tab
 }
 
+// A finer screen, on which the tags can be read.
+pub fn open_sharp_pond(width: Int = 1280) -> BrowserTab {
+  tab = open_pond()
+  tab.resize(width, 800, pixel_ratio: 2.0)
+  wait(1s)
+  tab
+}
+
+pub fn pixels_per_cell(tab: BrowserTab) -> F64 {
+  box = tab.bounding_box(canvas)
+  min(max(box.width, box.height) / 17.0, min(box.width, box.height) / 11.2)
+}
+
 // This is worked out apart from the page's own layout, so that a slip there shows.
 pub fn pixel_of(tab: BrowserTab, cell: Cell) -> (F64, F64) {
   box = tab.bounding_box(canvas)
-  scale = min(max(box.width, box.height) / 17.0, min(box.width, box.height) / 11.2)
+  scale = pixels_per_cell(tab)
   along = F64(grid.spots[cell].column) * 0.5 * scale
   across = F64(grid.spots[cell].row) * 0.866 * scale
   if box.height > box.width { return (box.width / 2.0 + across, box.height / 2.0 - along) }

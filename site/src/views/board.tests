@@ -1,7 +1,10 @@
 // These read back the marks that are drawn over the pond.
-import test_tabs { BrowserTab, TestColor, wait }
-import ../helpers { canvas, click_cells, first_pond, open_pond, pixel_of, point_at_cell }
-import ../rules/pond { swim }
+import test_tabs { BrowserTab, TestColor, css, wait }
+import ../helpers {
+  canvas, click_cells, first_pond, open_pond, open_sharp_pond, pixel_of, point_at_cell, text_of,
+}
+import ../reading { letter_on, number_on }
+import ../rules/pond { scoop, swim }
 import ../rules/search
 
 with test_tabs
@@ -26,6 +29,45 @@ test "each place that a beetle can swim to is tagged as a gain, a loss or neithe
 
   // This one is a bank.
   expect not tags.has(tag_at(tab, 92))
+}
+
+test "the number on each swim is what it adds to the lead" {
+  set_time_limit(120s)
+  tab = open_sharp_pond()
+  click_cells(tab, [93])
+  wait(1s)
+  ends = [79, 94, 105, 106]
+  expect ends.map(cell => first_pond([swim(93, cell)]).survey.lead(:violet)) == [-10, -11, 8, 0]
+  expect ends.map(cell => number_on(tab, cell)) == ["−10", "−11", "+8", "0"]
+}
+
+test "on Gold's turn, the number on a scoop is what it adds to Gold's lead" {
+  set_time_limit(120s)
+  tab = open_sharp_pond()
+  click_cells(tab, [65, 64, 87])
+  wait(1s)
+  before = first_pond([swim(65, 64)]).survey.lead(:gold)
+  gain = first_pond([swim(65, 64), scoop(87, 73)]).survey.lead(:gold) - before
+  expect before < 0 < gain and number_on(tab, 73) == "+{gain}"
+}
+
+test "each letter on the pond marks the scoop that has that letter in the list" {
+  set_time_limit(120s)
+  tab = open_sharp_pond()
+  found = search.best_earthworks(first_pond([]), 3)
+  expect text_of(tab, ".found b") == "A | B | C"
+  expect tab.texts(css(".found strong")) == found.map(rated => "+{rated.swing}")
+  expect found.map(rated => letter_on(tab, rated.move.from)) == ["A", "B", "C"]
+}
+
+test "the tags over a cell give each team's time, and stay upright when the pond stands on end" {
+  set_time_limit(120s)
+  tab = open_sharp_pond(width: each(1280, 390))
+  tab.click("Suggest scoops")
+  point_at_cell(tab, 63)
+  wait(1s)
+  expect number_on(tab, 63, right: -0.42, down: -0.68) == "12s"
+  expect number_on(tab, 63, right: 0.42, down: -0.68) == "6s"
 }
 
 test "each suggestion is marked where its mud is lifted" {
