@@ -1,10 +1,12 @@
 // Steps and questions that the page tests share.
+import json
 import test_tabs { BrowserTab, TestColor, css, open_blank_tab, wait }
 import ./rules/game { Game }
 import ./rules/grid { Cell }
 import ./rules/pond { Move }
 import ./rules/ponds
 import ./rules/territory { Owner, Survey }
+import ./setup { Saved, Setup }
 
 pub const canvas = css("#pond")
 
@@ -137,6 +139,14 @@ pub fn turns_left(tab: BrowserTab) -> Int {
   } else {
     text.cut(' ').0.to_int() else panic("the countdown has no number")
   }
+}
+
+// Opens pond 1 between friends, as if it had been saved after these moves.
+pub fn resume_pond(tab: BrowserTab, moves: [Move]) {
+  saved = Saved { settings: Setup { pond: 1, rival: :friend }, moves }
+  tab.store(:local, "game", json.encode(saved), is_heard: false)
+  tab.reload()
+  wait(3s)
 }
 
 // The game in pond 1 after these moves.

@@ -1,10 +1,13 @@
 // These read back the marks that are drawn over the pond.
 import test_tabs { BrowserTab, TestColor, css, wait }
 import ../helpers {
-  canvas, click_cells, first_pond, open_pond, open_sharp_pond, pixel_of, point_at_cell, text_of,
+  canvas, click_cells, first_pond, open_pond, open_sharp_pond, pixel_of, pixels_per_cell,
+  point_at_cell, resume_pond, text_of,
 }
 import ../reading { letter_on, number_on }
-import ../rules/pond { scoop, swim }
+import ../rules/game { paddling }
+import ../rules/grid
+import ../rules/pond { Move, scoop, swim }
 import ../rules/search
 
 with test_tabs
@@ -75,6 +78,93 @@ test "each suggestion is marked where its mud is lifted" {
   for found in search.best_earthworks(first_pond([]), 3) {
     expect tag_at(tab, found.move.from) == "#9ff0d4"
   }
+}
+
+const mint = "#9ff0d4"
+const paper = "#f6fbf4"
+
+// Whether there's an arrowhead of this color that points into `to`, coming from `from`. It looks
+// for the two barbs, which are clear of the shaft.
+fn has_arrowhead(tab: BrowserTab, from: Cell, to: Cell, color: Str) -> Bool {
+  (start, end, scale) = (pixel_of(tab, from), pixel_of(tab, to), pixels_per_cell(tab))
+  angle = (end.1 - start.1).atan2(end.0 - start.0)
+  [-0.085, 0.085].all(side => {
+    x = end.0 - scale * (0.41 * angle.cos() + side * angle.sin())
+    y = end.1 - scale * (0.41 * angle.sin() - side * angle.cos())
+    hex(tab.color_at(canvas, x, y)) == color
+  })
+}
+
+fn has_arrow(tab: BrowserTab, move: Move, color: Str) -> Bool {
+  has_arrowhead(tab, move.from, move.to, color)
+    and not has_arrowhead(tab, move.to, move.from, color)
+}
+
+test "a suggestion's arrow points from the hole to the pile, and stands alone while it's considered" {
+  tab = open_sharp_pond()
+  moves = search.best_earthworks(first_pond([]), 3).map(found => found.move)
+  expect moves.map(move => has_arrow(tab, move, mint)) == [true, true, true]
+
+  tab.hover(css(".found button:nth-of-type(3)"))
+  wait(1s)
+  expect moves.map(move => has_arrow(tab, move, paper)) == [false, false, true]
+  expect not moves.any(move => has_arrow(tab, move, mint))
+}
+
+test "an arrow shows the move that's being weighed, and then the last one, in its team's color" {
+  tab = open_sharp_pond()
+  tab.click("Suggest scoops")
+  (violets, golds) = (swim(65, 66), scoop(59, 44))
+  for (move, color) in [(violets, "#be8cff"), (golds, "#ffcb47")] {
+    click_cells(tab, [move.from])
+    point_at_cell(tab, move.to)
+    wait(1s)
+    expect has_arrow(tab, move, paper)
+
+    click_cells(tab, [move.to])
+    tab.hover(css("h1"))
+    wait(1s)
+    expect has_arrow(tab, move, color)
+  }
+
+  expect not has_arrow(tab, violets, "#be8cff")
+}
+
+test "the star marks the scoop of the game, though it wasn't the last" {
+  set_time_limit(120s)
+  tab = open_sharp_pond()
+  best = scoop(49, 50)
+  resume_pond(tab, paddling(22) + [best, swim(56, 57)])
+  expect text_of(tab, ".best-scoop p").starts_with("On turn 23, Violet moved a scoop")
+  expect letter_on(tab, best.from) == "★" and has_arrow(tab, best, mint)
+}
+
+// What a preview's token says of a cell's next owner. It's read off-center, to miss any tag.
+fn token_on(tab: BrowserTab, cell: Cell) -> Text {
+  (x, y) = pixel_of(tab, cell)
+  rim = tab.color_at(canvas, x, y + 0.355 * pixels_per_cell(tab))
+  fill = tab.color_at(canvas, x, y + 0.28 * pixels_per_cell(tab))
+  if min(rim.r, min(rim.g, rim.b)) < 190 { return "no token" }
+  if fill.r < 100 { "neutral" } else if fill.b > fill.r { "violet" } else { "gold" }
+}
+
+test "a preview marks just the cells that would change hands, even those that would be given away" {
+  tab = open_sharp_pond()
+  (before, after) = (first_pond([]).survey, first_pond([swim(93, 79)]).survey)
+  click_cells(tab, [93])
+  point_at_cell(tab, 79)
+  wait(1s)
+
+  // The beetle and the tags around it hide their own cells.
+  var seen = Set<Text>()
+  for cell in grid.cells.filter(cell => grid.steps_between(cell, 93) > 1) {
+    next_owner = after.owner(cell).map(team => team.name) else "neutral"
+    expected = if before.owner(cell) == after.owner(cell) { "no token" } else { next_owner }
+    expect (cell, token_on(tab, cell)) == (cell, expected)
+    seen.add(expected)
+  }
+
+  expect seen.has("gold") and seen.has("neutral")
 }
 
 fn colors_across(tab: BrowserTab, cell: Cell) -> List<Text> {
