@@ -1,6 +1,9 @@
 import test_tabs { css, wait }
-import ./helpers { click_cells, expect_shows, first_pond, open_pond, text_of, turns_left }
+import ./helpers {
+  click_cells, expect_shows, first_pond, open_page, open_pond, resume_pond, text_of, turns_left,
+}
 import ./rules/grid
+import ./rules/pond { scoop, swim }
 
 with test_tabs
 
@@ -47,4 +50,27 @@ test "a swim is mentioned only when it beats every scoop" {
     click_cells(tab, [best.move.from, best.move.to])
     position = position.after(best.move)
   }
+}
+
+test "the suggestions wait for Gold's turn, and then begin with Gold's best scoop" {
+  tab = open_page()
+  expect text_of(tab, ".found") == "On your turn, the page tries every scoop and lists the best."
+
+  moves = [swim(65, 64), scoop(87, 73), scoop(49, 50)]
+  resume_pond(tab, moves, rival: :digger)
+  position = first_pond(moves)
+  gains = position.legal_moves()
+    .filter(move => move.kind == :scoop)
+    .map(move => position.after(move).survey.lead(:gold) - position.survey.lead(:gold))
+  expect tab.texts(css(".found strong")).first() == gains.max().map(gain => "+{gain}")
+}
+
+test "a suggestion's preview ends when the pointer leaves, or when the scoop is made" {
+  tab = open_pond()
+  tab.hover(second_suggestion)
+  expect text_of(tab, ".prompt").starts_with("With this scoop")
+  tab.hover(css("h1"))
+  expect text_of(tab, ".prompt").starts_with("Your turn, Violet")
+  tab.click(second_suggestion)
+  expect text_of(tab, ".prompt").starts_with("Your turn, Gold")
 }

@@ -6,6 +6,7 @@ import ./helpers {
 }
 import ./rules/grid
 import ./rules/pond { scoop, swim }
+import ./words
 
 with test_tabs
 
@@ -107,6 +108,13 @@ test "a move can be begun, dropped, made and undone from the keyboard" {
   expect_shows(tab, first_pond([scoop(62, 61)]).survey)
   tab.press("u")
   expect turns_left(tab) == 24
+}
+
+test "the down arrow goes down, and an arrow with a modifier is left to the browser" {
+  tab = open_pond()
+  tab.focus(canvas)
+  for key in ["up", "down", "ctrl+left", "enter"] { tab.press(key) }
+  expect text_of(tab, ".race") == words.race(first_pond([]).survey, 76)
 }
 
 test "of two fingers, only the later one makes a move" {

@@ -6,7 +6,7 @@ import ./rules/grid { Cell }
 import ./rules/pond { Move }
 import ./rules/ponds
 import ./rules/territory { Owner, Survey }
-import ./setup { Saved, Setup }
+import ./setup { Rival, Saved, Setup }
 
 pub const canvas = css("#pond")
 
@@ -141,9 +141,9 @@ pub fn turns_left(tab: BrowserTab) -> Int {
   }
 }
 
-// Opens pond 1 between friends, as if it had been saved after these moves.
-pub fn resume_pond(tab: BrowserTab, moves: [Move]) {
-  saved = Saved { settings: Setup { pond: 1, rival: :friend }, moves }
+// Opens pond 1 as if it had been saved after these moves.
+pub fn resume_pond(tab: BrowserTab, moves: [Move], rival: Rival = :friend) {
+  saved = Saved { settings: Setup { pond: 1, rival }, moves }
   tab.store(:local, "game", json.encode(saved), is_heard: false)
   tab.reload()
   wait(3s)

@@ -1,9 +1,11 @@
-import test_tabs { wait }
+import json
+import test_tabs { BrowserTab, css, wait }
 import ./helpers {
-  click_cells, expect_shows, first_pond, open_page, start_game, text_of, turns_left,
+  click_cells, expect_shows, first_pond, open_page, resume_pond, start_game, text_of, turns_left,
 }
+import ./rules/game { paddling }
 import ./rules/opponent { Skill }
-import ./rules/pond { swim }
+import ./rules/pond { scoop, swim }
 
 with test_tabs
 
@@ -131,4 +133,79 @@ test "a new game leaves nothing of the one that was under way" {
   expect turns_left(tab) == 24 and tab.is_disabled("Undo")
   expect text_of(tab, ".prompt").starts_with("Your turn, Violet")
   expect_shows(tab, Game(ponds.numbered(9999)).survey)
+}
+
+fn saved_moves(tab: BrowserTab) -> List<Move> {
+  json.decode<Saved>(tab.stored(:local, "game") else panic("nothing is saved")).moves
+}
+
+test "each rival plays as its name says" {
+  tab = open_page()
+  start = Game(ponds.numbered(12))
+  var openings = Set<Move>()
+  for (rival, skill) in [
+    ("The Dabbler", Skill.dabbler),
+    ("The Digger", :digger),
+    ("The Schemer", :schemer),
+  ] {
+    start_game(tab, rival, 12)
+    wait(2s)
+    opening = opponent.choose(start, skill, 12) else panic("there's no move")
+    expect saved_moves(tab) == [opening]
+    openings.add(opening)
+  }
+
+  expect openings.size == 3
+}
+
+test "the computer takes its last turn, leaves the last word to Gold, and then stays still" {
+  tab = open_page()
+  resume_pond(tab, paddling(22), rival: :schemer)
+  last_reply = after_reply(first_pond(paddling(22)), :schemer)
+  expect saved_moves(tab) == last_reply.moves
+  expect turns_left(tab) == 1 and text_of(tab, ".to-move span") == "Gold"
+
+  click_cells(tab, [56, 57])
+  wait(4s)
+  expect saved_moves(tab) == last_reply.after(swim(56, 57)).moves
+  expect turns_left(tab) == 0 and tab.count(css(".to-move")) == 0
+
+  tab.click("Undo")
+  wait(2s)
+  expect saved_moves(tab) == last_reply.moves and turns_left(tab) == 1
+}
+
+test "Undo goes back one of a person's moves at a time, and a reload doesn't bring them back" {
+  tab = open_page()
+  moves = [swim(65, 64), scoop(87, 73), swim(64, 63), swim(57, 58), scoop(49, 50)]
+  resume_pond(tab, moves, rival: :digger)
+  for kept in [3, 1] {
+    tab.click("Undo")
+    tab.reload()
+    wait(3s)
+    expect saved_moves(tab) == moves[..kept]
+    expect_shows(tab, first_pond(moves[..kept]).survey)
+  }
+
+  expect tab.is_disabled("Undo")
+}
+
+test "a tab follows another's Undo and new game, and drops what it had begun" {
+  (first, second) = (open_page(), open_page())
+  wait(2s)
+  opening = saved_moves(first)
+
+  // Both tabs are about to answer this move when it's taken back.
+  click_cells(first, [57, 58])
+  wait(1s)
+  second.click("Undo")
+  wait(4s)
+  expect saved_moves(first) == opening and turns_left(first) == 23 and turns_left(second) == 23
+
+  click_cells(first, [57])
+  start_game(second, "A friend", 12)
+  wait(4s)
+  expect text_of(first, ".matchup") == "Pond 12 · A friend plays Violet"
+  expect text_of(first, ".prompt").starts_with("Your turn, Violet")
+  expect_shows(first, Game(ponds.numbered(12)).survey)
 }

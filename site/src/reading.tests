@@ -65,7 +65,9 @@ fn characters_in(columns: [Column]) -> List<List<Column>> {
 
   pieces.map(piece => {
     rows = List.filled_by(row_count, row => row).filter(row => piece.any(column => column[row]))
-    piece.map(column => List.filled_by(rows[rows.size - 1] - rows[0] + 1, row => column[rows[0] + row]))
+    piece.map(
+      column => List.filled_by(rows[rows.size - 1] - rows[0] + 1, row => column[rows[0] + row])
+    )
   })
 }
 
