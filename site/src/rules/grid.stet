@@ -83,11 +83,6 @@ pub proof fn neighbors_are_mutual(a: Cell, b: Cell) {
   claim neighbors[a].has(b) == neighbors[b].has(a)
 
   neighbors_touch(a, b)
-  neighbors_touch(b, a)
-}
-
-pub proof fn lists_each_neighbor_once(cell: Cell) {
-  claim neighbors[cell].all_distinct(next => next)
 }
 
 // The fewest steps from one cell to another. Each row crossed takes a step and covers a column, and

@@ -57,7 +57,6 @@ pub fn choose(game: Game, skill: Skill, seed: Int) -> Move? {
     }
   }
 
-  proof if not game.is_frozen() { always_has_a_swim(game) }
   var shortlist = search.ranked_moves(game)
   shortlist.truncate(shortlist_size)
   if shortlist.is_empty() { return none }

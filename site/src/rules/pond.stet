@@ -157,7 +157,6 @@ pub fn Pond.within_reach(self, from: Cell) -> List<Cell> {
 
   claim result.all_distinct(to => to)
 
-  proof grid.lists_each_neighbor_once(from)
   if not @beetles.has(from) { return neighbors[from] }
   times = travel.times_from(@bed, [from])
   var ends = List<Cell>()

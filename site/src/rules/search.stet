@@ -88,6 +88,7 @@ pub fn best_earthworks(game: Game, most: Size) -> List<Rated> {
   var chosen = List<Rated>()
   ranked = ranked_moves(game)
   for at, rated in ranked {
+    // What's chosen is as good as all that's to come, and stands in for each scoop that was passed.
     invariant chosen.size <= most and are_in_order_and_apart(chosen)
     invariant every kept in chosen {
       every rest in at..ranked.size { kept.swing >= ranked[rest].swing }

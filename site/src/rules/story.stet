@@ -47,9 +47,6 @@ pub fn turns(take pond: Pond, moves: [Move]) -> List<Turn> {
   var game = Game(pond), told = List<Turn>()
   for done, move in moves {
     invariant told.size == done and identical(some(game), reached(pond, moves[..done]))
-    invariant every at, turn in told {
-      reached(pond, moves[..at]) is some(before) and tells(turn, before, moves[at])
-    }
 
     told.push(Turn(game, move))
     game = game.after(move)

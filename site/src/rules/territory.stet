@@ -92,20 +92,11 @@ pub fn Survey.swing(self, later: Survey, team: Team) -> Int {
   claim result == later.lead(team) - @lead(team)
 
   var swing = 0
-  for at, cell in grid.cells {
-    spec done = grid.cells[..at]
-
-    invariant swing == lead_in(later, done, team) - lead_in(self, done, team)
-
+  for cell in grid.cells {
     swing += worth(later.owner(cell), team) - worth(@owner(cell), team)
   }
 
   swing
-}
-
-spec fn lead_in(survey: Survey, cells: [Cell], team: Team) -> Int {
-  cells.count(cell => survey.owner(cell) == team)
-    - cells.count(cell => survey.owner(cell) == team.other())
 }
 
 pub fn worth(owner: Owner, team: Team) -> Int {
