@@ -25,23 +25,39 @@ The game is saved in the browser, and tabs share it.
 
 ### Proved
 
-These hold for every pond and every move. The claims are in site/src/rules.
+These hold for every pond and every move. The claims are in site/src/rules, and in site/src/setup.stet.
 
-- **Mud is moved in whole scoops, and never created.** A scoop takes exactly one from a cell and adds it to another, a swim moves none, and the pond always holds 123 (pond.stet).
-- **Travel times are the true cheapest.** Some route takes just the time that's given for a cell, and no route is quicker. The search always ends, and never panics (travel.stet, routes.stet).
-- **A cell belongs to the team that's there strictly sooner, and is neutral exactly when they tie** (territory.stet).
+- **Mud is moved in whole scoops, and never created.** A scoop takes exactly one from a cell and adds it to a cell that touches it, a swim moves none, and the pond always holds 123 (pond.stet, grid.stet).
+- **A move is allowed exactly when the rules below say so:** whose turn it is, whose cell or beetle, the 3 seconds of a swim, the climb when walled in, and the turn that a scoop takes to settle. No swim goes more than three cells (pond.stet, game.stet).
+- **Travel times are the true cheapest.** Some route takes just the time that's given for a cell, and no route is quicker. The search always ends, and never panics. The route that's given for a cell takes just that time (travel.stet, routes.stet, territory.stet).
+- **A cell belongs to the team that's there strictly sooner, and is neutral exactly when they tie.** The score counts each cell once (territory.stet).
 - **No beetle can be buried.** No move changes the mud in a beetle's cell, and two beetles never share one. However the mud lies, a beetle has somewhere to swim, unless other beetles fill every cell around it (pond.stet).
-- **The opponent measures a move by the cells that actually change hands.** Each rating equals the change in its lead when the move is really made. Every rival's move is legal, and no legal move gains more than the Digger's (search.stet, opponent.stet).
-- **A suggestion is a legal scoop that gains something** (search.stet).
+- **A team always has a move until the freeze,** even in a corner. The computer always finds one, and its search ends and never panics (crowding.stet, game.stet, opponent.stet).
+- **The opponent measures a move by the cells that actually change hands.** Each rating equals the change in its lead when the move is really made. Every rival plays one of its dozen best legal moves. No legal move gains more than the Digger's, and none of the dozen does better against the best reply than the Schemer's (search.stet, opponent.stet).
+- **The suggestions are the best scoops there are.** Each is legal and gains what it says, the best comes first, and no two share a cell. A scoop that gains something is left out only if it shares a cell with one that's as good, or the list is full of ones that are. The figure for the best swim is the most that any swim gains (search.stet).
 - **Nobody moves the other team's beetles. The game ends after 24 turns, and is won just by the team with more cells** (game.stet).
+- **Playing a list of moves again gives just the game that they made.** The list is refused exactly when a move is illegal in its turn, and a save then starts its pond afresh. The first few moves of a legal game, which are what Undo plays, are never refused (game.stet, setup.stet).
+- **The turns that the chart is drawn from are the game's own,** and no scoop gained more than the scoop of the game (story.stet).
+
+### Where the proofs stop
+
+- They take as given where each cell lies, and the four costs of 1, 3, 9 and 18 seconds. They prove only that more mud is slower.
+- They take a numbered pond as it comes, and rely on Stet's own libraries.
+- They end at the functions that the page calls. None is about a handler, the browser's storage or what's drawn.
+
+### Checked as it runs
+
+- A move is checked again as it's made, so a slip in the page would panic rather than make an illegal one.
 
 ### Only tested
 
-- Which cells are neighbors, what each depth costs, and the limits on moves that are listed below. The proofs take those as given.
-- That a new pond is the same for both teams, and that a team always has a move.
-- That the first suggestion is the best scoop, and that each rival outscores the one below it in a short match.
-- All that the page shows and does. Page tests read back the score, the lists and the chart, and from the canvas each cell's mud, the water's owner, the beetles and the marks. They check the colors of the tags on the canvas, but can't read their digits.
-- The mouse, touch and keys, Undo, reloads, two tabs, and saves that are damaged or can't be written.
+- The pond's shape, and what each depth costs.
+- That each of the 9,999 ponds can be made, is the same for both teams, and hasn't changed, since a save holds only its number.
+- That the Dabbler uses all of its dozen moves, that each rival outscores the one below it in a short match, and that the page gives each rival its own skill.
+- All that the page shows and does. Page tests read back the score, the lists and the chart, and from the canvas each cell's mud, the water's owner, the beetles, a preview's cells, which way each arrow points, and the letters and numbers on the tags. They read those from the pixels (reading.tests), so an unusual system font could confuse them.
+- The mouse, touch and keys, how far Undo goes back, reloads, two tabs, and saves that are damaged or can't be written.
+
+No test has the computer think without its worker, as it does if that script can't be loaded.
 
 ## Where the brief was silent
 
