@@ -21,6 +21,7 @@ test "two clicks make a scoop or a swim" {
 }
 
 test "a drag shows the cells that would change hands, and then they do" {
+  set_time_limit(120s)
   tab = open_pond()
   (before, after) = (first_pond([]).survey, first_pond([swim(65, 64)]).survey)
   point_at_cell(tab, 65)

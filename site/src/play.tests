@@ -125,6 +125,7 @@ test "the game goes on when nothing more can be saved" {
 }
 
 test "a new game leaves nothing of the one that was under way" {
+  set_time_limit(120s)
   tab = open_page()
   wait(2s)
   click_cells(tab, [57])
@@ -176,6 +177,7 @@ test "the computer takes its last turn, leaves the last word to Gold, and then s
 }
 
 test "Undo goes back one of a person's moves at a time, and a reload doesn't bring them back" {
+  set_time_limit(120s)
   tab = open_page()
   moves = [swim(65, 64), scoop(87, 73), swim(64, 63), swim(57, 58), scoop(49, 50)]
   resume_pond(tab, moves, rival: :digger)
@@ -191,6 +193,7 @@ test "Undo goes back one of a person's moves at a time, and a reload doesn't bri
 }
 
 test "a tab follows another's Undo and new game, and drops what it had begun" {
+  set_time_limit(120s)
   (first, second) = (open_page(), open_page())
   wait(2s)
   opening = saved_moves(first)

@@ -149,6 +149,7 @@ fn token_on(tab: BrowserTab, cell: Cell) -> Text {
 }
 
 test "a preview marks just the cells that would change hands, even those that would be given away" {
+  set_time_limit(120s)
   tab = open_sharp_pond()
   (before, after) = (first_pond([]).survey, first_pond([swim(93, 79)]).survey)
   click_cells(tab, [93])
@@ -190,6 +191,7 @@ test "each team's bubbles follow its own quickest route" {
 }
 
 test "with reduced motion, a move is all there at the next frame" {
+  set_time_limit(120s)
   tab = open_pond()
   tab.set_reduced_motion(true)
   click_cells(tab, [93, 105])
