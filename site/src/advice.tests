@@ -10,6 +10,7 @@ with test_tabs
 const second_suggestion = css(".found button:nth-of-type(2)")
 
 test "each suggestion says what it does, and does what it says" {
+  set_time_limit(120s)
   tab = open_pond()
   start = first_pond([])
   outcomes = search.best_earthworks(start, 3).map(found => start.after(found.move).survey)

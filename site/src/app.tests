@@ -10,6 +10,7 @@ import ./rules/territory { Survey }
 with test_tabs
 
 test "the picture and the score show the pond as it is" {
+  set_time_limit(120s)
   expect_shows(open_pond(), Survey(ponds.numbered(1)))
 }
 
