@@ -212,3 +212,15 @@ test "a tab follows another's Undo and new game, and drops what it had begun" {
   expect text_of(first, ".prompt").starts_with("Your turn, Violet")
   expect_shows(first, Game(ponds.numbered(12)).survey)
 }
+
+// Another tab saves this while the tab is asleep, so that it isn't told.
+fn save_unheard(tab: BrowserTab, game: Saved) {
+  tab.store(:local, "game", json.encode(game), is_heard: false)
+}
+
+test "a tab that slept while the computer thought doesn't save its reply over a later game" {
+  tab = open_page()
+  save_unheard(tab, Saved { moves: paddling(9) })
+  wait(3s)
+  expect saved_moves(tab) == paddling(9) and turns_left(tab) == 15
+}
