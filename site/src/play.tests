@@ -224,3 +224,40 @@ test "a tab that slept while the computer thought doesn't save its reply over a 
   wait(3s)
   expect saved_moves(tab) == paddling(9) and turns_left(tab) == 15
 }
+
+// Everything that changes the game that's under way.
+type Change = computers_reply | move_on_the_pond | suggestion | undo
+
+test "a tab that's behind never changes the saved game, but catches up and plays on from it" {
+  set_time_limit(120s)
+  (tab, change) = (open_page(), each(Change.all))
+  began = Saved { moves: paddling(if change == :computers_reply { 4 } else { 5 }) }
+
+  // The other tab has played on, gone back, played something else, or changed the rival or pond.
+  for later in [
+    Saved { moves: paddling(9) },
+    Saved { moves: paddling(1) },
+    Saved { moves: paddling(4) + [swim(65, 64)] },
+    Saved { settings: Setup { rival: :friend }, moves: began.moves },
+    Saved { settings: Setup { pond: 12, rival: :friend } },
+  ] {
+    save_unheard(tab, began)
+    tab.reload()
+    save_unheard(tab, later)
+    match change {
+      :computers_reply => wait(2s)
+      :move_on_the_pond => click_cells(tab, [57, 56])
+      :suggestion => tab.click(css(".found button:first-of-type"))
+      :undo => tab.click("Undo")
+    }
+
+    expect tab.stored(:local, "game") == json.encode(later)
+    expect turns_left(tab) == 24 - later.moves.size
+    expect text_of(tab, ".matchup")
+      == "Pond {later.settings.pond} · {later.settings.rival.title} plays Violet"
+
+    next = later.resume().legal_moves()[0]
+    click_cells(tab, [next.from, next.to])
+    expect saved_moves(tab) == later.moves + [next]
+  }
+}
