@@ -41,12 +41,20 @@ pub fn start(chosen: Setup) {
 
 // Makes a person's move.
 pub fn make(move: Move) {
-  if @is_persons_turn and @current.allows(move) { show(@current.after(move)) }
+  if @is_persons_turn and @current.allows(move) { go_on_to(@current.after(move)) }
 }
 
 pub fn undo() {
   kept = @persons_last_turn else return
-  show(Saved { settings: @settings, moves: @current.moves[..kept] }.resume())
+  go_on_to(Saved { settings: @settings, moves: @current.moves[..kept] }.resume())
+}
+
+// A tab that was asleep may have missed another's saves. What it worked out from the older game is
+// then dropped, and it catches up instead.
+fn go_on_to(take next: Game) {
+  known = copy @saved.value
+  @saved.read_again()
+  if @saved.value == known { show(next) } else { follow_other_tab() }
 }
 
 fn show(take next: Game) {
@@ -72,5 +80,5 @@ task reply {
   // If the worker's script can't be loaded, the page does the thinking itself.
   choice = await worker.run(() => opponent.choose(position, skill, seed))
     else opponent.choose(position, skill, seed)
-  show(position.after(choice else panic("a team always has a move until the freeze")))
+  go_on_to(position.after(choice else panic("a team always has a move until the freeze")))
 }

@@ -261,3 +261,15 @@ test "a tab that's behind never changes the saved game, but catches up and plays
     expect saved_moves(tab) == later.moves + [next]
   }
 }
+
+test "moves that couldn't be saved aren't dropped for the older save, and are saved once there's room" {
+  tab = open_page()
+  resume_pond(tab, paddling(1))
+  tab.set_storage_full(true)
+  click_cells(tab, [57, 56, 66, 65, 56, 57])
+  expect saved_moves(tab) == paddling(1) and turns_left(tab) == 20
+
+  tab.set_storage_full(false)
+  click_cells(tab, [65, 66])
+  expect saved_moves(tab) == paddling(5)
+}
