@@ -1,6 +1,7 @@
-import test_tabs { css, wait }
+import test_tabs { BrowserTab, css, wait }
 import ./helpers {
-  click_cells, color_of, expect_shows, first_pond, open_pond, point_at_cell, text_of,
+  click_cells, color_of, expect_shows, first_pond, open_page, open_pond, point_at_cell, resume_pond,
+  text_of, turns_left,
 }
 import ./rules/game { paddling }
 import ./rules/pond { scoop, swim }
@@ -82,4 +83,17 @@ test "the rules open and close" {
 test "nothing breaks under random use" {
   set_time_limit(120s)
   open_pond().run_random_steps(40)
+}
+
+test "holding U down takes back one move" {
+  tab = open_page()
+  resume_pond(tab, paddling(9), rival: :digger)
+  hold(tab, "u")
+  expect turns_left(tab) == 17
+}
+
+fn hold(tab: BrowserTab, key: Str) {
+  tab.key_down(key)
+  for _ in 0..4 { tab.key_repeat(key) }
+  tab.key_up(key)
 }
