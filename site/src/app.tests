@@ -1,12 +1,14 @@
+import json
 import test_tabs { BrowserTab, css, wait }
 import ./helpers {
-  click_cells, color_of, expect_shows, first_pond, open_page, open_pond, point_at_cell, resume_pond,
-  text_of, turns_left,
+  canvas, click_cells, color_of, expect_shows, first_pond, open_page, open_pond, point_at_cell,
+  resume_pond, text_of, turns_left,
 }
 import ./rules/game { paddling }
 import ./rules/pond { scoop, swim }
 import ./rules/ponds
 import ./rules/territory { Survey }
+import ./setup { Saved, Setup }
 
 with test_tabs
 
@@ -97,3 +99,26 @@ fn hold(tab: BrowserTab, key: Str) {
   for _ in 0..4 { tab.key_repeat(key) }
   tab.key_up(key)
 }
+
+test "wherever the focus is, a key that's held does to the game just what one press does" {
+  set_time_limit(120s)
+  tab = open_page()
+  place = each("#pond", ".found button:first-of-type", ".controls button:first-of-type")
+  for key in commands.map(command => command.keys) + ["enter", "space"] {
+    var games = List<Text?>()
+    for is_held in [false, true] {
+      tab.store(:local, "game", json.encode(paddled), is_heard: false)
+      tab.reload()
+
+      // The cursor is left where Enter would make a move.
+      for step in ["up", "right", "enter", "left"] { tab.press_in(canvas, step) }
+      tab.focus(css(place))
+      if is_held { hold(tab, key) } else { tab.press(key) }
+      games.push(tab.stored(:local, "game"))
+    }
+
+    expect (key, games[1]) == (key, games[0])
+  }
+}
+
+const paddled = Saved { settings: Setup { rival: :friend }, moves: paddling(8) }
