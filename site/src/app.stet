@@ -34,11 +34,13 @@ fn run(chosen: Action) {
   }
 }
 
+// A key that's held counts once, since Undo can't be undone.
+fn use_shortcut(event: KeyEvent) {
+  if @listener.press(event, commands) is some(chosen) and not event.repeat { run(chosen) }
+}
+
 view Page() {
-  <main
-    class="game dark"
-    on.keydown={if @listener.press(event, commands) is some(chosen) { run(chosen) }}
-  >
+  <main class="game dark" on.keydown={use_shortcut(event)}>
     <header class="masthead">
       <h1>"Beetles Raise the Banks"</h1>
       <p>
