@@ -273,3 +273,13 @@ test "moves that couldn't be saved aren't dropped for the older save, and are sa
   click_cells(tab, [65, 66])
   expect saved_moves(tab) == paddling(5)
 }
+
+test "a save that can't be played is set aside, and the person is told" {
+  tab = open_page()
+  spoiled = Saved { moves: paddling(9) + [scoop(0, 122)] }
+  save_unheard(tab, spoiled)
+  tab.reload()
+  wait(3s)
+  expect turns_left(tab) == 23 and tab.stored(:local, "game.unread") == json.encode(spoiled)
+  expect tab.is_visible("The saved game couldn't be read, so this is a new one.")
+}
