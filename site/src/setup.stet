@@ -28,6 +28,9 @@ pub fn Saved.resume(self) -> Game {
   spec numbered = ponds.numbered(@settings.pond)
   claim identical(result, game.reached(numbered, @moves) else Game(numbered))
 
+  // Neither a reload nor Undo loses a move that it was given.
+  claim result.moves == @moves
+
   start = ponds.numbered(@settings.pond)
   game.replay(start, @moves) else Game(start)
 }
