@@ -86,6 +86,9 @@ body { background: var(--night) }
   background: var(--panel);
 }
 
+/* A toast goes over the title, since its usual corner has the buttons. */
+.toasts { --toasts-inset: 1rem 1rem auto auto }
+
 .controls button { flex: auto }
 .matchup { color: var(--muted-foreground); font-size: 0.8rem }
 .rivals { display: grid; gap: 0.6rem }

@@ -1,5 +1,6 @@
 // The page's frame, its buttons and its shortcuts.
 import widgets/shortcuts { Command }
+import widgets/toasts
 import ./hand
 import ./play
 import ./views/board { Board }
@@ -63,6 +64,7 @@ view Page() {
     if @shows_help {
       <Help on.close={@shows_help = false}><shortcuts.Sheet commands={commands}/></Help>
     }
+    <toasts.ToastList/>
   </main>
 }
 

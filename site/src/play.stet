@@ -1,6 +1,7 @@
 // The game that's being played, and the computer's turns in it.
 import storage
 import worker
+import widgets/toasts
 import ./rules/game { Game }
 import ./rules/opponent
 import ./rules/pond { Move }
@@ -11,7 +12,9 @@ import ./setup { Saved, Setup }
 // The computer lets the last move's ripple spread before it makes its own.
 const pause_before_reply = 1500ms
 
-live saved = storage.slot("game", Saved {}, on.outside_change: follow_other_tab())
+// The slot keeps a copy of a save that it can't read, as "game.unread".
+live saved =
+  storage.slot("game", Saved {}, from_text: setup.read_save, on.outside_change: follow_other_tab())
 
 pub var settings = @saved.value.settings
 pub var current = @saved.value.resume()
@@ -67,6 +70,16 @@ fn follow_other_tab() {
   @settings = @saved.value.settings
   @current = @saved.value.resume()
   @version += 1
+}
+
+task report_unreadable_save {
+  run while @saved.is_unreadable
+
+  toasts.show(
+    "The saved game couldn't be read, so this is a new one.",
+    kind: :warning,
+    duration: 0s,
+  )
 }
 
 task reply {

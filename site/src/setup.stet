@@ -23,14 +23,25 @@ Setup is Json
 pub data Saved { settings: Setup = Setup {}, moves: List<Move> = [] }
 Saved is Json
 
-// A save that has an illegal move starts its pond afresh.
+// A save that has an illegal move can't be read, any more than one that's garbled.
+pub fn read_save(text: Str) -> Saved? {
+  spec decoded = json.try_decode<Saved>(text)
+  claim result == if decoded is some(it) and reached(it) is not none { decoded } else { none }
+
+  saved = try json.try_decode<Saved>(text)
+  _ = try game.replay(ponds.numbered(saved.settings.pond), saved.moves)
+  saved
+}
+
+spec fn reached(saved: Saved) -> Game? {
+  game.reached(ponds.numbered(saved.settings.pond), saved.moves)
+}
+
 pub fn Saved.resume(self) -> Game {
-  spec numbered = ponds.numbered(@settings.pond)
-  claim identical(result, game.reached(numbered, @moves) else Game(numbered))
+  claim identical(some(result), reached(self))
 
   // Neither a reload nor Undo loses a move that it was given.
   claim result.moves == @moves
 
-  start = ponds.numbered(@settings.pond)
-  game.replay(start, @moves) else Game(start)
+  game.replay(ponds.numbered(@settings.pond), @moves) else panic("a save is checked as it's read")
 }

@@ -7,14 +7,14 @@ test "a saved game comes back as it was at every turn" (number: ponds.Number, pi
     moves = position.legal_moves()
     position = position.after(moves[Int(pick) % moves.size])
     text = json.encode(Saved { settings: Setup { pond: number }, moves: position.moves })
-    expect json.decode<Saved>(text).resume() == position
+    expect read_save(text)?.resume() == position
   }
 }
 
 test "one illegal move spoils a whole save, wherever it comes" {
   var moves: List<Move> = [swim(65, 64), scoop(87, 73), swim(64, 63)]
-  expect Saved { moves }.resume().moves == moves
+  expect read_save(json.encode(Saved { moves }))?.resume().moves == moves
 
   moves.insert(each(0..=3), scoop(0, 122))
-  expect Saved { moves }.resume() == Game(ponds.numbered(1))
+  expect read_save(json.encode(Saved { moves })) is none
 }
