@@ -3,6 +3,7 @@ import widgets/shortcuts { Command }
 import widgets/toasts
 import ./hand
 import ./play
+import ./thinker { InWorker, Thinker }
 import ./views/board { Board }
 import ./views/caption { Caption }
 import ./views/chart { Chart }
@@ -12,6 +13,8 @@ import ./views/new_game { NewGame }
 import ./views/result { BestScoop, Verdict }
 import ./views/score { Score }
 import ./views/suggestions { Suggestions }
+
+with Thinker = InWorker {}
 
 type Action = let_go | undo | new_game | help
 

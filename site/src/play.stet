@@ -1,13 +1,12 @@
 // The game that's being played, and the computer's turns in it.
 import storage
-import worker
 import widgets/toasts
 import ./rules/game { Game }
-import ./rules/opponent
 import ./rules/pond { Move }
 import ./rules/ponds
 import ./rules/story
 import ./setup { Saved, Setup }
+import ./thinker
 
 // The computer lets the last move's ripple spread before it makes its own.
 const pause_before_reply = 1500ms
@@ -87,11 +86,7 @@ task reply {
   restart on @version
 
   skill = @settings.rival.skill else return
-  (position, seed) = (@current, @settings.pond)
+  (position, game) = (@current, Saved { settings: @settings, moves: @current.moves })
   await sleep(pause_before_reply)
-
-  // If the worker's script can't be loaded, the page does the thinking itself.
-  choice = await worker.run(() => opponent.choose(position, skill, seed))
-    else opponent.choose(position, skill, seed)
-  go_on_to(position.after(choice else panic("a team always has a move until the freeze")))
+  go_on_to(position.after(await thinker.reply_to(game, skill)))
 }
