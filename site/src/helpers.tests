@@ -153,3 +153,7 @@ pub fn resume_pond(tab: BrowserTab, moves: [Move], rival: Rival = :friend) {
 pub fn first_pond(moves: [Move]) -> Game {
   game.replay(ponds.numbered(1), moves) else panic("a move is illegal")
 }
+
+pub fn saved_moves(tab: BrowserTab) -> List<Move> {
+  json.decode<Saved>(tab.stored(:local, "game") else panic("nothing is saved")).moves
+}

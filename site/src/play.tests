@@ -1,7 +1,7 @@
 import json
 import test_tabs { BrowserTab, css, wait }
 import ./helpers {
-  click_cells, expect_shows, first_pond, open_page, resume_pond, start_game, text_of, turns_left,
+  click_cells, expect_shows, first_pond, open_page, resume_pond, saved_moves, start_game, text_of, turns_left,
 }
 import ./rules/game { paddling }
 import ./rules/opponent { Skill }
@@ -134,10 +134,6 @@ test "a new game leaves nothing of the one that was under way" {
   expect turns_left(tab) == 24 and tab.is_disabled("Undo")
   expect text_of(tab, ".prompt").starts_with("Your turn, Violet")
   expect_shows(tab, Game(ponds.numbered(9999)).survey)
-}
-
-fn saved_moves(tab: BrowserTab) -> List<Move> {
-  json.decode<Saved>(tab.stored(:local, "game") else panic("nothing is saved")).moves
 }
 
 test "each rival plays as its name says" {
