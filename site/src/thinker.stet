@@ -5,7 +5,8 @@ import ./rules/pond { Move }
 import ./setup { Saved }
 
 pub port Thinker {
-  choose(game: Saved, skill: Skill) within forever -> chosen(Move) | not_loaded
+  // Thinking takes a fraction of a second, so nearly all of this is for loading the script.
+  choose(game: Saved, skill: Skill) within 3s -> chosen(Move) | not_loaded
 }
 
 pub data InWorker {}
@@ -16,7 +17,7 @@ pub InWorker is Thinker {
   }
 }
 
-// If the worker's script can't be loaded, the page does the thinking itself.
+// If the worker's script can't be loaded in time, the page does the thinking itself.
 pub fn reply_to(game: Saved, skill: Skill) -> Move {
   if await Thinker.choose(game, skill) is :chosen(move) { move } else { think(game, skill) }
 }
