@@ -1,6 +1,7 @@
 import test_tabs { css, wait }
 import ./helpers {
-  click_cells, expect_shows, first_pond, open_page, open_pond, resume_pond, text_of, turns_left,
+  canvas, click_cells, expect_shows, first_pond, open_page, open_pond, resume_pond, text_of,
+  turns_left,
 }
 import ./rules/grid
 import ./rules/pond { scoop, swim }
@@ -74,4 +75,14 @@ test "a suggestion's preview ends when the pointer leaves, or when the scoop is 
   expect text_of(tab, ".prompt").starts_with("Your turn, Violet")
   tab.click(second_suggestion)
   expect text_of(tab, ".prompt").starts_with("Your turn, Gold")
+}
+
+test "a mouse that rests on a suggestion doesn't hide the move that the keys are about to make" {
+  tab = open_pond()
+  tab.focus(canvas)
+  tab.hover(second_suggestion)
+  for key in ["up", "right", "right", "right", "right", "enter", "left"] { tab.press(key) }
+  expect text_of(tab, ".prompt") == "With this swim: Gold 59 → 53, Violet 59 → 65."
+  tab.press("enter")
+  expect text_of(tab, ".tally strong") == "53 | 65"
 }
