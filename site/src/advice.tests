@@ -1,10 +1,11 @@
 import test_tabs { css, wait }
 import ./helpers {
-  canvas, click_cells, expect_shows, first_pond, open_page, open_pond, resume_pond, text_of,
-  turns_left,
+  canvas, click_cells, expect_shows, first_pond, open_page, open_pond, point_at_cell, resume_pond,
+  text_of, turns_left,
 }
 import ./rules/grid
 import ./rules/pond { scoop, swim }
+import ./words
 
 with test_tabs
 
@@ -85,4 +86,24 @@ test "a mouse that rests on a suggestion doesn't hide the move that the keys are
   expect text_of(tab, ".prompt") == "With this swim: Gold 59 → 53, Violet 59 → 65."
   tab.press("enter")
   expect text_of(tab, ".tally strong") == "53 | 65"
+}
+
+type Device = mouse | keys
+
+test "the forecast is of the move that was last pointed at, by any mix of mouse and keys" {
+  (on_list, on_pond, is_pond_last) = (each(Device.all), each(Device.all), each(true, false))
+  (tab, start) = (open_pond(), first_pond([]))
+  click_cells(tab, [65])
+  tab.hover(css("h1"))
+  for is_pond in [not is_pond_last, is_pond_last] {
+    match (is_pond, if is_pond { on_pond } else { on_list }) {
+      (true, :mouse) => point_at_cell(tab, 64)
+      (true, :keys) => tab.press_in(canvas, "left")
+      (false, :mouse) => tab.hover(second_suggestion)
+      (false, :keys) => tab.focus(second_suggestion)
+    }
+  }
+
+  move = if is_pond_last { swim(65, 64) } else { search.best_earthworks(start, 3)[1].move }
+  expect text_of(tab, ".prompt") == words.forecast(Turn(start, move))
 }
