@@ -1,5 +1,6 @@
 // The move that a person is in the middle of making. They pick up a beetle or a scoop of mud, and
 // then put it down, with either two presses or one drag.
+import ./advice
 import ./play
 import ./rules/grid { Cell }
 import ./rules/pond { Move }
@@ -36,7 +37,11 @@ fn choose(cell: Cell?) {
   }
 }
 
-pub fn point_at(cell: Cell?) { @pointed = cell }
+// The mouse or the focus may have been left on a suggestion, whose preview would hide this cell's.
+pub fn point_at(cell: Cell?) {
+  @pointed = cell
+  if cell is not none { advice.consider(none) }
+}
 
 pub fn let_go() {
   @choice = none
@@ -45,7 +50,7 @@ pub fn let_go() {
 
 // A move waits for the release, so that a finger can rest on a cell and see what it would do.
 pub fn press_on(cell: Cell?, pointer: Int) {
-  @pointed = cell
+  point_at(cell)
   @press = Press { pointer, was_held: @held }
   if move_to(cell) is none { choose(cell) }
 }
