@@ -122,3 +122,11 @@ test "wherever the focus is, a key that's held does to the game just what one pr
 }
 
 const paddled = Saved { settings: Setup { rival: :friend }, moves: paddling(8) }
+
+test "the keyboard can read a turn's lead from the chart, as the mouse can" {
+  tab = open_page()
+  resume_pond(tab, [swim(65, 64), scoop(87, 73)])
+  expect tab.name_of(css("rect.violet")) == "Turn 1: Violet leads by 12"
+  tab.press_in(css(".chart svg"), "home")
+  expect text_of(tab, ".chart small") == "Turn 1: Violet leads by 12"
+}
