@@ -130,3 +130,18 @@ test "the keyboard can read a turn's lead from the chart, as the mouse can" {
   tab.press_in(css(".chart svg"), "home")
   expect text_of(tab, ".chart small") == "Turn 1: Violet leads by 12"
 }
+
+test "whatever a tooltip tells the mouse, the keys can bring up too" {
+  tab = open_page()
+  resume_pond(tab, paddling(each(5, 24)))
+
+  // A tooltip anywhere else would need a way in for the keys as well.
+  bars = tab.count(css(".chart rect:has(title)"))
+  expect bars == 24 - turns_left(tab) and tab.count(css("body title, body [title]")) == bars
+
+  tab.press_in(css(".chart svg"), "home")
+  for bar in 1..=bars {
+    expect text_of(tab, ".chart small") == tab.name_of(css(".chart rect:nth-of-type({bar})"))
+    tab.press("right")
+  }
+}
