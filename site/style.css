@@ -155,6 +155,8 @@ body { background: var(--night) }
 .chart svg { display: block; width: 100%; max-height: 7rem; margin-top: 0.5rem }
 .chart line { stroke: #4d6865 }
 .chart rect { fill: var(--team) }
+.chart .reading { stroke: white; stroke-width: 2 }
+.chart h2 { white-space: nowrap }
 
 .game .help p { margin-block: 0.7rem }
 .help h2 { outline: none }

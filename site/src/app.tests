@@ -145,3 +145,16 @@ test "whatever a tooltip tells the mouse, the keys can bring up too" {
     tab.press("right")
   }
 }
+
+test "the chart goes back to the standing when its turn is undone, or the focus leaves" {
+  tab = open_page()
+  resume_pond(tab, [swim(65, 64), scoop(87, 73)])
+  tab.focus(css(".chart svg"))
+  expect text_of(tab, ".chart small").starts_with("Turn 2: ")
+  tab.press("u")
+  expect text_of(tab, ".chart small") == "Violet leads by 12"
+  tab.press("left")
+  expect text_of(tab, ".chart small") == "Turn 1: Violet leads by 12"
+  tab.press("tab")
+  expect text_of(tab, ".chart small") == "Violet leads by 12"
+}

@@ -93,3 +93,5 @@ pub fn standing(golds_lead: Int) -> Text {
   if golds_lead == 0 { return "The teams are level" }
   "{team_name(if golds_lead > 0 { :gold } else { :violet })} leads by {golds_lead.abs()}"
 }
+
+pub fn standing_after(turn: Int, golds_lead: Int) -> Text { "Turn {turn}: {standing(golds_lead)}" }

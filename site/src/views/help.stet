@@ -28,7 +28,8 @@ pub view Help(on.close, children: view()) {
       "A cell that you take from the other team counts twice, since they lose it too."
     </p>
     <p>
-      "With a keyboard, Tab to the pond, move with the arrow keys, and pick with Enter or Space."
+      "With a keyboard, Tab to the pond, move with the arrow keys, and pick with Enter or Space. "
+      "On the chart, the left and right arrows go through the turns."
     </p>
     children()
     <footer><button class="primary" on.click={on.close()}>"Back to the pond"</button></footer>
