@@ -158,3 +158,11 @@ test "the chart goes back to the standing when its turn is undone, or the focus 
   tab.press("tab")
   expect text_of(tab, ".chart small") == "Violet leads by 12"
 }
+
+test "on a phone, the verdict leaves the end of the pond in sight" {
+  tab = open_page()
+  tab.resize(390, 800)
+  resume_pond(tab, paddling(24))
+  point_at_cell(tab, 54)
+  expect text_of(tab, ".race") == "Bank. Gold gets here in 13 s, and Violet needs 31 s."
+}
