@@ -166,3 +166,15 @@ test "on a phone, the verdict leaves the end of the pond in sight" {
   point_at_cell(tab, 54)
   expect text_of(tab, ".race") == "Bank. Gold gets here in 13 s, and Violet needs 31 s."
 }
+
+test "nothing lies over the pond, in any window, before or after the freeze" {
+  set_time_limit(120s)
+  tab = open_page()
+  resume_pond(tab, paddling(each(23, 24)))
+  for (width, height) in [(320, 568), (390, 800), (800, 360), (1366, 600), (1280, 800)] {
+    tab.resize(width, height)
+    pond = tab.bounding_box(canvas)
+    others = tab.bounding_boxes(css(".stage > :not(#pond), .masthead, .notes"))
+    expect (width, others.filter(box => box.overlaps(pond))) == (width, [])
+  }
+}
