@@ -30,7 +30,6 @@ body { background: var(--night) }
 
 .stage {
   grid-area: stage;
-  position: relative;
   display: flex;
   flex-direction: column;
   background: var(--night);
@@ -133,8 +132,7 @@ body { background: var(--night) }
 .race { min-height: 2lh; color: var(--muted-foreground) }
 
 .verdict {
-  position: absolute;
-  bottom: 4.75rem;
+  margin-block: 0.5rem;
   align-self: center;
   display: flex;
   align-items: center;
