@@ -1,7 +1,8 @@
 import json
 import test_tabs { BrowserTab, css, wait }
 import ./helpers {
-  click_cells, expect_shows, first_pond, open_page, resume_pond, saved_moves, start_game, text_of, turns_left,
+  click_cells, expect_shows, first_pond, open_page, resume_pond, saved_moves, start_game, text_of,
+  turns_left,
 }
 import ./rules/game { paddling }
 import ./rules/opponent { Skill }

@@ -148,6 +148,8 @@ pub spec fn reached(start: Pond, moves: [Move]) -> Game? {
 // Plays the moves in order, and gives none if one of them breaks the rules.
 pub fn replay(take pond: Pond, moves: [Move]) -> Game? {
   claim identical(result, reached(pond, moves))
+  claim terminates
+  claim never panics
 
   var game = Game(pond)
   for at, move in moves {

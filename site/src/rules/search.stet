@@ -67,6 +67,8 @@ pub fn best_earthworks(game: Game, most: Size) -> List<Rated> {
   claim result.size <= most
   claim every rated in result { rated.swing == true_swing(game, rated.move) }
   claim are_in_order_and_apart(result)
+  claim terminates
+  claim never panics
 
   // A scoop that gains something is left out only if it overlaps one that's as good, or if the list
   // is full of ones that are.
@@ -114,6 +116,8 @@ fn share_a_cell(a: Move, b: Move) -> Bool {
 
 // The most that any swim gains, or none if there's no swim to make.
 pub fn best_swim(game: Game) -> Int? {
+  claim terminates
+  claim never panics
   claim every move: Move {
     if move.kind == :swim and game.allows(move) {
       result is some(most) and true_swing(game, move) <= most

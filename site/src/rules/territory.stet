@@ -42,6 +42,8 @@ pub fn Survey.seconds(self, team: Team, cell: Cell) -> Int {
 pub fn Survey.route(self, team: Team, cell: Cell) -> List<Cell> {
   claim is_route(result, @pond.cells_of(team), cell)
   claim duration(@pond.bed, result) == @seconds(team, cell)
+  claim terminates
+  claim never panics
 
   times = if team == :gold { @gold_times } else { @violet_times }
   route = travel.quickest_route(times, cell)

@@ -81,14 +81,20 @@ fn soonest_neighbor(times: Times, cell: Cell) -> Int {
   soonest
 }
 
-// One of the quickest routes to `end`, from its start. `times` has to come from `times_from`.
+// One of the quickest routes to `end`, from its start.
 pub fn quickest_route(times: Times, end: Cell) -> List<Cell> {
+  // Each cell but a start has a neighbor that's reached sooner, as it does after `times_from`.
+  proved require every cell: Cell {
+    times[cell] <= 0 or any next in neighbors[cell] { times[next] < times[cell] }
+  }
+
   claim routes.retraces(result, times) and result.last() == end
 
   var route: List<Cell> = [end], cell = end
   while times[cell] > 0 {
     invariant route.first() == end and route.last() == cell
     invariant every i in 1..route.size { routes.came_from(times, route[i - 1], route[i]) }
+    decreases times[cell]
 
     cell = neighbors[cell].min_by(next => times[next]) else panic("every cell has a neighbor")
     route.push(cell)

@@ -48,7 +48,11 @@ pub view Chart() {
       on.blur={@chosen = none}
     >
       for turn in 0..turn_count {
-        <line x1={turn * turn_width + 1} x2={(turn + 1) * turn_width - 1} class.reading={@reading == turn}/>
+        <line
+          x1={turn * turn_width + 1}
+          x2={(turn + 1) * turn_width - 1}
+          class.reading={@reading == turn}
+        />
       }
       for turn, lead in @leads key turn {
         height = half_height * F64(lead.abs()) / F64(@tallest)
