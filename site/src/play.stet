@@ -85,7 +85,7 @@ task reply {
   run while @is_computers_turn
   restart on @version
 
-  skill = @settings.rival.skill else return
+  skill = @settings.rival.skill else panic("every rival but a friend has a skill")
   (position, game) = (@current, Saved { settings: @settings, moves: @current.moves })
   await sleep(pause_before_reply)
   go_on_to(position.after(await thinker.reply_to(game, skill)))
