@@ -280,3 +280,16 @@ test "a save that can't be played is set aside, and the person is told" {
   expect turns_left(tab) == 23 and tab.stored(:local, "game.unread") == json.encode(spoiled)
   expect tab.is_visible("The saved game couldn't be read, so this is a new one.")
 }
+
+test "an open game outlasts a save that's erased or spoiled, and its next move saves it again" {
+  set_time_limit(120s)
+  (tab, is_heard) = (open_page(), each(false, true))
+  for text in [none, some("mud"), some(json.encode(Saved { moves: [scoop(0, 122)] }))] {
+    resume_pond(tab, paddling(5))
+    tab.store(:local, "game", text, is_heard: is_heard)
+    click_cells(tab, [57, 56])
+    expect saved_moves(tab) == paddling(6) and turns_left(tab) == 18
+    expect text_of(tab, ".matchup") == "Pond 1 · A friend plays Violet"
+    expect tab.count(css(".toast")) == 0
+  }
+}
