@@ -56,7 +56,7 @@ pub fn undo() {
 fn go_on_to(take next: Game) {
   known = copy @saved.value
   @saved.read_again()
-  if @saved.value == known { show(next) } else { follow_other_tab() }
+  if @saved.found is none or @saved.value == known { show(next) } else { follow_other_tab() }
 }
 
 fn show(take next: Game) {
@@ -65,15 +65,16 @@ fn show(take next: Game) {
   @version += 1
 }
 
+// If the save has been erased or spoiled, this tab's game may be the only copy, so it stays.
 fn follow_other_tab() {
-  @settings = @saved.value.settings
-  @current = @saved.value.resume()
+  latest = @saved.found else return
+  @settings = latest.settings
+  @current = latest.resume()
   @version += 1
 }
 
 task report_unreadable_save {
-  run while @saved.is_unreadable
-
+  if not @saved.is_unreadable { return }
   toasts.show(
     "The saved game couldn't be read, so this is a new one.",
     kind: :warning,
