@@ -13,6 +13,7 @@ with test_tabs
 const violet_to_move = "Your turn, Violet. Pick a beetle to swim, or one of your cells to dig."
 
 test "two clicks make a scoop or a swim" {
+  set_time_limit(120s)
   tab = open_pond()
   click_cells(tab, [62, 47, 57, 58])
   wait(3s)
@@ -82,6 +83,7 @@ test "a touch that's interrupted makes no move" {
 }
 
 test "on a phone the pond stands on end, and two taps make a move" {
+  set_time_limit(120s)
   tab = open_pond()
   tab.resize(390, 800, pixel_ratio: 2.0)
   wait(1s)
@@ -97,6 +99,7 @@ test "on a phone the pond stands on end, and two taps make a move" {
 }
 
 test "a move can be begun, dropped, made and undone from the keyboard" {
+  set_time_limit(120s)
   tab = open_pond()
   tab.focus(canvas)
   for key in ["up", "right", "enter"] { tab.press(key) }

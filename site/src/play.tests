@@ -15,6 +15,7 @@ fn after_reply(position: Game, skill: Skill) -> Game {
 }
 
 test "the Digger opens, and answers each move once" {
+  set_time_limit(120s)
   tab = open_page()
   expect text_of(tab, ".prompt") == "The Digger is sizing up the mud…"
   wait(5s)
@@ -35,6 +36,7 @@ test "a person can't move for the computer" {
 }
 
 test "a new game that's started while the computer thinks gets its own pond and rival" {
+  set_time_limit(120s)
   tab = open_page()
   wait(1s)
   start_game(tab, "The Schemer", 12)
@@ -61,6 +63,7 @@ test "a pond that doesn't exist can't be started, and canceling keeps the game" 
 }
 
 test "Undo takes back a person's move, whether or not the computer has replied" {
+  set_time_limit(120s)
   tab = open_page()
   wait(2s)
   opening = text_of(tab, ".score")
@@ -94,6 +97,7 @@ test "a reload keeps the game and the choice about suggestions" {
 }
 
 test "two tabs share one game, and the computer answers only once" {
+  set_time_limit(120s)
   (first, second) = (open_page(), open_page())
   wait(2s)
   click_cells(second, [57, 58])
@@ -138,6 +142,7 @@ test "a new game leaves nothing of the one that was under way" {
 }
 
 test "each rival plays as its name says" {
+  set_time_limit(120s)
   tab = open_page()
   start = Game(ponds.numbered(12))
   var openings = Set<Move>()

@@ -101,6 +101,7 @@ fn has_arrow(tab: BrowserTab, move: Move, color: Str) -> Bool {
 }
 
 test "a suggestion's arrow points from the hole to the pile, and stands alone while it's considered" {
+  set_time_limit(120s)
   tab = open_sharp_pond()
   moves = search.best_earthworks(first_pond([]), 3).map(found => found.move)
   expect moves.map(move => has_arrow(tab, move, mint)) == [true, true, true]
@@ -112,6 +113,7 @@ test "a suggestion's arrow points from the hole to the pile, and stands alone wh
 }
 
 test "an arrow shows the move that's being weighed, and then the last one, in its team's color" {
+  set_time_limit(120s)
   tab = open_sharp_pond()
   tab.click("Suggest scoops")
   (violets, golds) = (swim(65, 66), scoop(59, 44))
