@@ -9,6 +9,12 @@ It's written in Stet, whose pages are experimental, and has only been tried in C
     stet test           # runs the tests
     stet release        # writes the site to site/dist
 
+## Open questions for the owner
+
+1. **Is a beetle in a pocket buried?** It may climb a bank only when it has no open cell next door. So in a pocket of two cells with banks all round, it can only swim back and forth until someone moves the mud. The alternative is to let it climb from a small pocket too, or from anywhere.
+2. **Should a new game ask before it replaces one that's under way?** Today N and then Enter is enough, and Undo doesn't bring the old game back.
+3. **Should the game outlast a browser that crashes?** Today that can lose up to the last minute's moves. The storage area `:unsent` would keep them, but saves would have to be moved there, and an older build wouldn't find them.
+
 ## Playing
 
 You're Gold. Violet is one of three computer rivals, or a friend at the same screen. There are 9,999 numbered ponds.
@@ -18,8 +24,13 @@ You're Gold. Violet is one of three computer rivals, or a friend at the same scr
 - Click twice, drag, or use the arrow keys and Enter. Each choice shows what it adds to your lead, and pointing at one shows the cells that would change hands. On a phone, tap twice, since a swipe up or down scrolls the page.
 - Point at a cell to see both teams' quickest routes to it.
 - On your turn the page tries every scoop, and marks up to three with the largest effects. A switch turns that off.
+- Point at a bar of the chart, or Tab to it and use the arrow keys, to read the lead after that turn.
 
 The game is saved in the browser, and tabs share it.
+
+- A tab that has missed another's moves catches up at its next move or Undo, and drops that one. A new game replaces whatever is saved.
+- If the page opens on a save that's garbled or has an illegal move, it says so and starts pond 1. The save is kept in the browser's storage as `game.unread`.
+- If the save is erased or spoiled while the page is open, the game goes on, and its next move saves it again.
 
 ## The rules that it keeps
 
@@ -29,14 +40,14 @@ These hold for every pond and every move. The claims are in site/src/rules, and 
 
 - **Mud is moved in whole scoops, and never created.** A scoop takes exactly one from a cell and adds it to a cell that touches it, a swim moves none, and the pond always holds 123 (pond.stet, grid.stet).
 - **A move is allowed exactly when the rules below say so:** whose turn it is, whose cell or beetle, the 3 seconds of a swim, the climb when walled in, and the turn that a scoop takes to settle. No swim goes more than three cells (pond.stet, game.stet).
-- **Travel times are the true cheapest.** Some route takes just the time that's given for a cell, and no route is quicker. The search always ends, and never panics. The route that's given for a cell takes just that time (travel.stet, routes.stet, territory.stet).
+- **Travel times are the true cheapest.** Some route takes just the time that's given for a cell, and no route is quicker. The route that's given for a cell takes just that time. Finding the times and the route always ends, and never panics (travel.stet, routes.stet, territory.stet).
 - **A cell belongs to the team that's there strictly sooner, and is neutral exactly when they tie.** The score counts each cell once (territory.stet).
 - **No beetle can be buried.** No move changes the mud in a beetle's cell, and two beetles never share one. However the mud lies, a beetle has somewhere to swim, unless other beetles fill every cell around it (pond.stet).
 - **A team always has a move until the freeze,** even in a corner. The computer always finds one, and its search ends and never panics (crowding.stet, game.stet, opponent.stet).
 - **The opponent measures a move by the cells that actually change hands.** Each rating equals the change in its lead when the move is really made. Every rival plays one of its dozen best legal moves. No legal move gains more than the Digger's, and none of the dozen does better against the best reply than the Schemer's (search.stet, opponent.stet).
-- **The suggestions are the best scoops there are.** Each is legal and gains what it says, the best comes first, and no two share a cell. A scoop that gains something is left out only if it shares a cell with one that's as good, or the list is full of ones that are. The figure for the best swim is the most that any swim gains (search.stet).
+- **The suggestions are the best scoops there are.** Each is legal and gains what it says, the best comes first, and no two share a cell. A scoop that gains something is left out only if it shares a cell with one that's as good, or the list is full of ones that are. The figure for the best swim is the most that any swim gains. Both searches end, and never panic (search.stet).
 - **Nobody moves the other team's beetles. The game ends after 24 turns, and is won just by the team with more cells** (game.stet).
-- **Playing a list of moves again gives just the game that they made.** The list is refused exactly when a move is illegal in its turn, and a save then starts its pond afresh. The first few moves of a legal game, which are what Undo plays, are never refused (game.stet, setup.stet).
+- **Playing a list of moves again gives just the game that they made.** That always ends, and never panics. The list is refused exactly when a move is illegal in its turn, and a save that's well formed is refused just when its list is. The first few moves of a legal game, which are what Undo plays, are never refused (game.stet, setup.stet).
 - **The turns that the chart is drawn from are the game's own,** and no scoop gained more than the scoop of the game (story.stet).
 
 ### Where the proofs stop
@@ -47,17 +58,17 @@ These hold for every pond and every move. The claims are in site/src/rules, and 
 
 ### Checked as it runs
 
-- A move is checked again as it's made, so a slip in the page would panic rather than make an illegal one.
+- A move is checked again as it's made, so a slip in the page can't make an illegal one. A person's would be ignored, and the computer's would panic.
+- Resuming a game, which Undo does too, keeps every move that it's given. If a slip gave it an illegal one, it would panic and leave the save alone.
 
 ### Only tested
 
 - The pond's shape, and what each depth costs.
 - That each of the 9,999 ponds can be made, is the same for both teams, and hasn't changed, since a save holds only its number.
 - That the Dabbler uses all of its dozen moves, that each rival outscores the one below it in a short match, and that the page gives each rival its own skill.
-- All that the page shows and does. Page tests read back the score, the lists and the chart, and from the canvas each cell's mud, the water's owner, the beetles, a preview's cells, which way each arrow points, and the letters and numbers on the tags. They read those from the pixels (reading.tests), so an unusual system font could confuse them.
-- The mouse, touch and keys, how far Undo goes back, reloads, two tabs, and saves that are damaged or can't be written.
-
-No test has the computer think without its worker, as it does if that script can't be loaded.
+- All that the page shows and does. Page tests read back the score, the lists and the chart, and from the canvas each cell's mud, the water's owner, the beetles, a preview's cells, which way each arrow points, and the letters and numbers on the tags. They read those from the pixels (reading.tests). That works with DejaVu Sans and Liberation Sans, but an unusual system font could confuse them.
+- The mouse, touch and keys, how far Undo goes back, reloads, two tabs, and saves that are damaged or can't be written. A browser has no lock on its storage, so if two tabs save within a few milliseconds, one move can still be lost.
+- That the computer makes the same move on the page itself, if its worker fails or takes over 3 seconds. The tests fake the worker for that.
 
 ## Where the brief was silent
 
@@ -69,6 +80,6 @@ No test has the computer think without its worker, as it does if that script can
 
 ## The code
 
-In site/src, rules/ is the game, and has no vars or views. picture/ draws on the canvas, and views/ has the markup. The state is in play.stet (the game), hand.stet (a move that's half made) and advice.stet (the suggestions).
+In site/src, rules/ is the game, and has no vars or views. picture/ draws on the canvas, and views/ has the markup. The state is in play.stet (the game), hand.stet (a move that's half made) and advice.stet (the suggestions). thinker.stet runs the computer's search in a worker.
 
-The page uses Stet's look, dialog and shortcuts. It leaves extra/undo, whose history lasts only until a reload. Here the saved game is its list of moves, so Undo plays a shorter list.
+The page uses Stet's look, dialog, shortcuts, toasts and list_keys. It leaves widgets/tooltips on the chart, where each bar would need its own stop for Tab. It also leaves extra/undo, whose history lasts only until a reload. Here the saved game is its list of moves, so Undo plays a shorter list.
