@@ -9,12 +9,6 @@ It's written in Stet, whose pages are experimental, and has only been tried in C
     stet test           # runs the tests
     stet release        # writes the site to site/dist
 
-## Open questions for the owner
-
-1. **Is a beetle in a pocket buried?** It may climb a bank only when it has no open cell next door. So in a pocket of two cells with banks all round, it can only swim back and forth until someone moves the mud. The alternative is to let it climb from a small pocket too, or from anywhere.
-2. **Should a new game ask before it replaces one that's under way?** Today N and then Enter is enough, and Undo doesn't bring the old game back.
-3. **Should the game outlast a browser that crashes?** Today that can lose up to the last minute's moves. The storage area `:unsent` would keep them, but saves would have to be moved there, and an older build wouldn't find them.
-
 ## Playing
 
 You're Gold. Violet is one of three computer rivals, or a friend at the same screen. There are 9,999 numbered ponds.
@@ -23,14 +17,30 @@ You're Gold. Violet is one of three computer rivals, or a friend at the same scr
 - **Scoop:** pick one of your cells, and then a cell next door to pile its mud on.
 - Click twice, drag, or use the arrow keys and Enter. Each choice shows what it adds to your lead, and pointing at one shows the cells that would change hands. On a phone, tap twice, since a swipe up or down scrolls the page.
 - Point at a cell to see both teams' quickest routes to it.
-- On your turn the page tries every scoop, and marks up to three with the largest effects. A switch turns that off.
+- On your turn the page tries every scoop, and suggests up to three with the largest effects. If a swim gains more than the first of them, it's suggested too, after them. Each also shows what the best reply gains. A switch turns them all off.
+- The two cells of the last scoop have a dashed outline while they settle.
 - Point at a bar of the chart, or Tab to it and use the arrow keys, to read the lead after that turn.
+- The new-game dialog says when it will replace a game under way, which is one that has a move and hasn't frozen. It asks nothing more.
+- At 844 by 390 and 390 by 700, the score, the whole pond and the prompt fit without scrolling, and so do the buttons for looking back.
 
 The game is saved in the browser, and tabs share it.
 
 - A tab that has missed another's moves catches up at its next move or Undo, and drops that one. A new game replaces whatever is saved.
 - If the page opens on a save that's garbled or has an illegal move, it says so and starts pond 1. The save is kept in the browser's storage as `game.unread`.
 - If the save is erased or spoiled while the page is open, the game goes on, and its next move saves it again.
+- A browser that crashes can lose the last moves. The owner accepts that limit.
+
+## Looking back
+
+A move's *gain* is what it adds to its team's lead. Its *net* is its gain less the most that any legal reply gains, and turn 24 has no reply. A turn's *best move* has the highest net. Ties go to the larger gain, and then always the same way. A turn *missed* the best net less its own.
+
+- Press a played turn on the chart, or use Enter or Space there, to see the pond and the score just before that move. Earlier and Later step through the played turns. "Back to the game", Escape or a reload returns.
+- The move that was played is marked P. If the turn missed anything, the best move is marked B. Press either in the list to preview it, with its best reply marked R, and press it again to see both. The best move is shown only for turns already played.
+- Pointing at a cell shows that position's routes. There are no suggestions, moves or Undo.
+- The computer still moves, and the view stays put. It returns to the game if a new game or another tab changes the pond, the rival, or any move up to and including that turn's.
+- Judging never holds up the page or the computer. The turn on show is judged first, and until then the page says so.
+- At the freeze, the page names each team's costliest turn, which missed the most (the earliest if equal), or says that it missed nothing. Pressing that, or the scoop of the game, looks back there.
+- "Play on from here" is offered on a person's turns. It asks first, saying how many turns will go, and then drops that turn and all later ones. It treats other tabs as Undo does. Nothing else about looking back changes the game or its save.
 
 ## The rules that it keeps
 
@@ -73,7 +83,7 @@ These hold for every pond and every move. The claims are in site/src/rules, and 
 ## Where the brief was silent
 
 - A cell holds 0 to 3 scoops. It takes 1 second to enter a channel, 3 for open water, 9 for a bank and 18 for a high bank. Beetles don't block each other's routes.
-- A swim lasts up to 3 seconds, which is too short for a bank. A beetle that's walled in by banks and beetles may climb any bank next door.
+- A swim lasts up to 3 seconds, which is too short for a bank. A beetle that's walled in by banks and beetles may climb any bank next door. One in a pocket of two or more open cells can't climb, and isn't buried, since it can still swim.
 - A team digs only in its own cells, and may pile on anyone's.
 - The two cells of a scoop can't be dug or piled on in the next turn. Otherwise the best reply is often just to put it back.
 - Violet opens. The last move is an advantage, so against the computer it's yours. Equal territories are a draw.
