@@ -1,0 +1,147 @@
+// What a move is worth once the other team has answered it, and which move was worth the most.
+import ./game { Game }
+import ./pond { Move, Team }
+import ./search { Rated, true_swing }
+
+// `reply` is the answer that gains the most. The last turn has none.
+pub data Weighed { move: Move, gain: Int, reply: Rated? }
+
+pub fn Weighed.net(self) -> Int { @gain - (@reply?.swing else 0) }
+
+// Whether these are the figures that really playing the move, and then its best reply, gives.
+pub spec fn is_true(game: Game, weighed: Weighed) -> Bool {
+  if not game.allows(weighed.move) { return false }
+  next = game.after(weighed.move)
+  if weighed.gain != true_swing(game, weighed.move) { return false }
+  reply = weighed.reply else return next.moves.size == 24
+  next.allows(reply.move) and reply.swing == true_swing(next, reply.move) and every other: Move {
+    if next.allows(other) { true_swing(next, other) <= reply.swing }
+  }
+}
+
+pub fn weigh(game: Game, move: Move) -> Weighed {
+  require game.allows(move)
+  claim result.move == move and is_true(game, result)
+
+  // The net is how far the lead has really moved once both moves have been made.
+  spec team = game.team_to_move()
+  spec next = game.after(move)
+  spec end = if result.reply is some(reply) { next.after(reply.move) } else { next }
+  claim result.net() == end.survey.lead(team) - game.survey.lead(team)
+
+  reply = search.ranked_moves(game.after(move)).first()
+  Weighed { move, gain: search.rate(game, move).swing, reply }
+}
+
+// Whether the other team can hold the move to this net, or less.
+spec fn nets_at_most(game: Game, move: Move, net: Int) -> Bool {
+  require game.allows(move)
+
+  (gain, next) = (true_swing(game, move), game.after(move))
+  if next.moves.size == 24 { return gain <= net }
+  any reply: Move { next.allows(reply) and gain - true_swing(next, reply) <= net }
+}
+
+// A move that gains more wins a tie, so it has to net less.
+spec fn is_no_better(game: Game, move: Move, best: Weighed) -> Bool {
+  require game.allows(move)
+
+  nets_at_most(game, move, best.net() - if true_swing(game, move) > best.gain { 1 } else { 0 })
+}
+
+spec fn is_best(game: Game, best: Weighed) -> Bool {
+  is_true(game, best) and every move: Move {
+    if game.allows(move) { is_no_better(game, move, best) }
+  }
+}
+
+// The search for a turn's best move. It takes one move at a time, so that a caller can pause.
+pub type Search {
+  pub readonly game: Game,
+  ranked: List<Rated>,
+  tried: Size,
+  best: Weighed,
+  // The best replies to the moves that were weighed in full.
+  threats: List<Move>,
+}
+  claim identical(@ranked, search.ranked_moves(@game)) and @tried <= @ranked.size
+  claim is_true(@game, @best)
+  claim every at in 0..@tried { is_no_better(@game, @ranked[at].move, @best) }
+
+pub fn Search.new(take game: Game) -> Search {
+  require not game.is_frozen()
+  claim identical(result.game, game)
+
+  ranked = search.ranked_moves(game)
+  best = weigh(game, ranked[0].move)
+  Search { game, ranked, tried: 0, best, threats: [] }
+}
+
+pub fn Search.moves_left(self) -> Size { @ranked.size - @tried }
+
+pub fn Search.try_next(edit self) {
+  require @moves_left() > 0
+  claim identical(@game, old @game) and @moves_left() == old @moves_left() - 1
+
+  rated = @ranked[@tried]
+  if not is_refuted(@game, rated, @threats, @best) {
+    weighed = weigh(@game, rated.move)
+    if weighed.reply is some(reply) { @threats.insert(0, reply.move) }
+    if beats(weighed.net(), weighed.gain, @best) { @best = weighed }
+  }
+
+  @tried += 1
+}
+
+fn beats(net: Int, gain: Int, best: Weighed) -> Bool {
+  net > best.net() or (net == best.net() and gain > best.gain)
+}
+
+// One reply that's strong enough rules a move out, and the same few answer nearly every move. So
+// trying those first spares trying a couple of hundred.
+fn is_refuted(game: Game, rated: Rated, threats: [Move], best: Weighed) -> Bool {
+  proved require game.allows(rated.move) and rated.swing == true_swing(game, rated.move)
+  claim if result { is_no_better(game, rated.move, best) }
+
+  next = game.after(rated.move)
+  threats.any(
+    threat => next.allows(threat)
+      and not beats(rated.swing - search.rate(next, threat).swing, rated.swing, best)
+  )
+}
+
+pub data Judgment { team: Team, played: Weighed, best: Weighed }
+
+pub fn Judgment.missed(self) -> Int { @best.net() - @played.net() }
+
+pub fn Search.judgment_of(self, move: Move) -> Judgment {
+  require @moves_left() == 0 and @game.allows(move)
+  claim result.team == @game.team_to_move()
+  claim result.played.move == move and is_true(@game, result.played)
+  claim is_best(@game, result.best)
+
+  // Nobody is told that a worse move was better, or that a move keeps more than a reply leaves it.
+  claim result.missed() >= 0
+  spec team = @game.team_to_move()
+  spec next = @game.after(result.best.move)
+  claim every reply: Move {
+    if next.allows(reply) {
+      next.after(reply).survey.lead(team) >= @game.survey.lead(team) + result.best.net()
+    }
+  }
+
+  Judgment { team: @game.team_to_move(), played: weigh(@game, move), best: @best }
+}
+
+pub fn judge(game: Game, move: Move) -> Judgment {
+  require game.allows(move)
+  claim result.team == game.team_to_move()
+  claim result.played.move == move and is_true(game, result.played)
+  claim is_best(game, result.best)
+  claim terminates
+  claim never panics
+
+  var looking = Search(game)
+  while looking.moves_left() > 0 { looking.try_next() }
+  looking.judgment_of(move)
+}
