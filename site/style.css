@@ -96,12 +96,10 @@ body { background: var(--night) }
 .notes h2 { margin: 0; font-size: 1.1rem; color: var(--cream) }
 
 .notes header { display: flex; align-items: center; justify-content: space-between; margin-bottom: 0.6rem }
-.found { display: grid; grid-template-rows: repeat(3, 2.5rem); gap: 0.35rem; outline: none }
+.found { display: grid; grid-template-rows: repeat(4, 2.5rem); gap: 0.35rem; outline: none }
 .found button { height: auto; justify-content: start; gap: 0.7rem }
 .found b { width: 1.5rem; border-radius: 1rem; background: var(--mint); color: var(--night); line-height: 1.5rem }
 .found strong { margin-left: auto; color: var(--mint); font-size: 1.05rem }
-
-.better-swim { height: 1.6rem; padding-top: 0.4rem; color: var(--mint) }
 
 .found p {
   grid-row: 1 / -1;

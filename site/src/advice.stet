@@ -4,7 +4,9 @@ import ./play
 import ./rules/search { Rated }
 import ./rules/story { Turn }
 
-pub const letters = ["A", "B", "C"]
+const most_earthworks = 3
+
+pub const letters = ["A", "B", "C", "D"]
 
 live preference = storage.slot("suggestions", true)
 pub live is_wanted = @preference.value
@@ -12,21 +14,27 @@ pub live is_wanted = @preference.value
 // The one that a person is looking at, as its place in the list and the game's version then.
 var considered: (Int, Int)? = none
 
-pub live earthworks: List<Rated> = if @is_wanted and play.is_persons_turn {
-  search.best_earthworks(play.current, letters.size)
+live earthworks: List<Rated> = if @is_wanted and play.is_persons_turn {
+  search.best_earthworks(play.current, most_earthworks)
 } else {
   []
 }
 
 // Someone who only ever digs is soon boxed in, so they're told when a swim would gain more.
-pub live better_swim: Int? = match search.best_swim(play.current) {
-  some(swing) if @earthworks.first() is some(best) and swing > best.swing => swing
+live better_swim: Rated? = match @earthworks.first() {
+  some(best) if search.best_swim(play.current) is some(swim) and swim.swing > best.swing => swim
   else => none
+}
+
+pub live suggestions: List<Rated> = if @better_swim is some(swim) {
+  @earthworks + [swim]
+} else {
+  @earthworks
 }
 
 pub live preview: Turn? = match @considered {
   some((index, version)) if version == play.version =>
-    @earthworks.get(index).map(found => Turn(play.current, found.move))
+    @suggestions.get(index).map(found => Turn(play.current, found.move))
   else => none
 }
 

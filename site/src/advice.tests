@@ -1,7 +1,7 @@
 import test_tabs { css, wait }
 import ./helpers {
   canvas, click_cells, expect_shows, first_pond, open_page, open_pond, point_at_cell, resume_pond,
-  text_of, turns_left,
+  saved_moves, text_of, turns_left,
 }
 import ./rules/grid
 import ./rules/pond { scoop, swim }
@@ -40,15 +40,14 @@ test "a double click on a suggestion takes one turn, and drops the beetle that w
   expect turns_left(tab) == 23 and text_of(tab, ".prompt").starts_with("Your turn, Gold")
 }
 
-test "a swim is mentioned only when it beats every scoop" {
+test "a swim is suggested only when it beats every scoop" {
   tab = open_pond()
   var position = first_pond([]), cases_seen = Set<Bool>()
   while cases_seen.size < 2 {
     ranked = search.ranked_moves(position)
     best = ranked[0]
     is_better = ranked.all(rated => rated.move.kind == :swim or rated.swing < best.swing)
-    expect text_of(tab, ".better-swim")
-      == if is_better { "But you have a swim that's worth +{best.swing}." } else { "" }
+    expect tab.texts(css(".found strong"))[3..] == if is_better { ["+{best.swing}"] } else { [] }
     cases_seen.add(is_better)
     click_cells(tab, [best.move.from, best.move.to])
     position = position.after(best.move)
@@ -106,4 +105,22 @@ test "the forecast is of the move that was last pointed at, by any mix of mouse 
 
   move = if is_pond_last { swim(65, 64) } else { search.best_earthworks(start, 3)[1].move }
   expect text_of(tab, ".prompt") == words.forecast(Turn(start, move))
+}
+
+const fourth_suggestion = css(".found button:nth-of-type(4)")
+
+test "the better swim comes after the scoops, to preview and press, and the switch hides all four" {
+  tab = open_page()
+  resume_pond(tab, [scoop(35, 22)])
+  expect text_of(tab, ".found strong") == "+17 | +12 | +6 | +18"
+  expect tab.texts(fourth_suggestion)[0].starts_with("D Swim: ")
+
+  tab.click("Suggest scoops")
+  expect text_of(tab, ".found") == "You're finding your own."
+  tab.click("Suggest scoops")
+
+  tab.hover(fourth_suggestion)
+  expect text_of(tab, ".prompt") == words.forecast(Turn(first_pond([scoop(35, 22)]), swim(29, 17)))
+  tab.click(fourth_suggestion)
+  expect saved_moves(tab) == [scoop(35, 22), swim(29, 17)]
 }

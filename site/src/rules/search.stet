@@ -114,20 +114,18 @@ fn share_a_cell(a: Move, b: Move) -> Bool {
   [a.from, a.to].any(cell => cell == b.from or cell == b.to)
 }
 
-// The most that any swim gains, or none if there's no swim to make.
-pub fn best_swim(game: Game) -> Int? {
+// The swim that gains the most, or none if there's no swim to make.
+pub fn best_swim(game: Game) -> Rated? {
   claim terminates
   claim never panics
   claim every move: Move {
     if move.kind == :swim and game.allows(move) {
-      result is some(most) and true_swing(game, move) <= most
+      result is some(best) and true_swing(game, move) <= best.swing
     }
   }
 
-  claim if result is some(most) {
-    any move: Move {
-      move.kind == :swim and game.allows(move) and true_swing(game, move) == most
-    }
+  claim if result is some(best) {
+    best.move.kind == :swim and game.allows(best.move) and true_swing(game, best.move) == best.swing
   }
 
   beetles = game.survey.pond.cells_of(game.team_to_move())
@@ -136,5 +134,5 @@ pub fn best_swim(game: Game) -> Int? {
     swims.has(move) == (move.kind == :swim and game.allows(move))
   }
 
-  swims.map(move => rate(game, move).swing).max()
+  swims.map(move => rate(game, move)).max_by(rated => rated.swing)
 }

@@ -83,7 +83,7 @@ fn draw_marks(pen: Pen, seconds: F64) {
     marks.draw_arrow(pen, turn.move)
   } else if hand.held is none {
     if hand.inspected is some(cell) { marks.draw_race(pen, play.current.survey, cell, seconds) }
-    for index, found in advice.earthworks {
+    for index, found in advice.suggestions {
       marks.draw_suggestion(pen, found.move, advice.letters[index])
     }
   }

@@ -199,3 +199,13 @@ test "with reduced motion, a move is all there at the next frame" {
   click_cells(tab, [93, 105])
   helpers.expect_shows(tab, first_pond([swim(93, 105)]).survey)
 }
+
+test "the better swim has its letter and its arrow on the pond, unless the suggestions are off" {
+  set_time_limit(120s)
+  tab = open_sharp_pond()
+  resume_pond(tab, [scoop(35, 22)])
+  expect letter_on(tab, 29) == "D" and has_arrow(tab, swim(29, 17), mint)
+  tab.click("Suggest scoops")
+  wait(1s)
+  expect tag_at(tab, 29) != mint and not has_arrow(tab, swim(29, 17), mint)
+}

@@ -1,4 +1,4 @@
-// The list of the best earthworks. Pointing at one previews it, and pressing it digs it.
+// The best earthworks, and any better swim. Pointing at one previews it, and pressing it plays it.
 import ../advice
 import ../play
 import ../rules/story { Turn }
@@ -17,16 +17,11 @@ pub view Suggestions() {
       />
     </header>
     <div class="found" tabindex="-1">
-      for index, found in advice.earthworks key index {
+      for index, found in advice.suggestions key index {
         <Suggestion index={index} turn={Turn(play.current, found.move)}/>
       }
-      if advice.earthworks.is_empty() { <p>{why_none()}</p> }
+      if advice.suggestions.is_empty() { <p>{why_none()}</p> }
     </div>
-    <p class="better-swim">
-      if advice.better_swim is some(swing) {
-        "But you have a swim that's worth {words.signed(swing)}."
-      }
-    </p>
   </section>
 }
 
@@ -41,7 +36,10 @@ view Suggestion(index: Int, turn: Turn) {
   >
     <b>{advice.letters[index]}</b>
     " "
-    <span>{words.changing_hands(turn)}</span>
+    <span>
+      if turn.move.kind == :swim { "Swim: " }
+      {words.changing_hands(turn)}
+    </span>
     " "
     <strong>{words.signed(turn.swing())}</strong>
   </button>
