@@ -96,9 +96,10 @@ body { background: var(--night) }
 .notes h2 { margin: 0; font-size: 1.1rem; color: var(--cream) }
 
 .notes header { display: flex; align-items: center; justify-content: space-between; margin-bottom: 0.6rem }
-.found { display: grid; grid-template-rows: repeat(4, 2.5rem); gap: 0.35rem; outline: none }
-.found button { height: auto; justify-content: start; gap: 0.7rem }
-.found b { width: 1.5rem; border-radius: 1rem; background: var(--mint); color: var(--night); line-height: 1.5rem }
+.found { display: grid; grid-template-rows: repeat(4, 2.75rem); gap: 0.35rem; outline: none }
+.found button { height: auto; padding-block: 0; justify-content: start; gap: 0.7rem; text-align: start; line-height: 1.25 }
+.found small { display: block; color: var(--muted-foreground) }
+.found b { flex: none; width: 1.5rem; text-align: center; border-radius: 1rem; background: var(--mint); color: var(--night); line-height: 1.5rem }
 .found strong { margin-left: auto; color: var(--mint); font-size: 1.05rem }
 
 .found p {

@@ -1,6 +1,9 @@
 // The page's own search for small earthworks with large effects.
 import storage
+import ./judge
 import ./play
+import ./rules/judgment { Weighed }
+import ./rules/pond { Move }
 import ./rules/search { Rated }
 import ./rules/story { Turn }
 
@@ -36,6 +39,24 @@ pub live preview: Turn? = match @considered {
   some((index, version)) if version == play.version =>
     @suggestions.get(index).map(found => Turn(play.current, found.move))
   else => none
+}
+
+// The suggestions that have been weighed so far, each with the game's version then.
+var weighed: List<(Int, Weighed)> = []
+
+pub fn weighing_of(move: Move) -> Weighed? {
+  @weighed.first_where(((version, it)) => version == play.version and it.move == move)?.1
+}
+
+task weigh_suggestions {
+  restart on play.version, @suggestions
+
+  @weighed = []
+  (version, game) = (play.version, play.saved_after(play.current.moves.size))
+  for move in @suggestions.map(found => found.move) {
+    found = await judge.weigh(game, move)
+    @weighed.push((version, found))
+  }
 }
 
 pub fn set_wanted(wanted: Bool) { @preference.set(wanted) }

@@ -3,6 +3,7 @@ import ./helpers {
   canvas, click_cells, expect_shows, first_pond, open_page, open_pond, point_at_cell, resume_pond,
   saved_moves, text_of, turns_left,
 }
+import ./rules/game { paddling }
 import ./rules/grid
 import ./rules/pond { scoop, swim }
 import ./words
@@ -15,12 +16,15 @@ test "each suggestion says what it does, and does what it says" {
   set_time_limit(120s)
   tab = open_pond()
   start = first_pond([])
-  outcomes = search.best_earthworks(start, 3).map(found => start.after(found.move).survey)
+  games = search.best_earthworks(start, 3).map(found => start.after(found.move))
+  outcomes = games.map(game => game.survey)
   for index, after in outcomes {
+    ends = games[index].legal_moves().map(reply => games[index].after(reply).survey.lead(:gold))
+    answer = (ends.max() else panic("Gold has a move")) - after.lead(:gold)
     changed = grid.cells.count(cell => after.owner(cell) != start.survey.owner(cell))
     lead = after.held_by(:violet) - after.held_by(:gold)
     expect tab.texts(css(".found button"))[index]
-      == "{letters[index]} {changed} cells change hands +{lead}"
+      == "{letters[index]} {changed} cells change hands Best reply +{answer} +{lead}"
   }
 
   (gold, violet) = (outcomes[1].held_by(:gold), outcomes[1].held_by(:violet))
@@ -113,6 +117,8 @@ test "the better swim comes after the scoops, to preview and press, and the swit
   tab = open_page()
   resume_pond(tab, [scoop(35, 22)])
   expect text_of(tab, ".found strong") == "+17 | +12 | +6 | +18"
+  expect text_of(tab, ".found small")
+    == "Best reply +17 | Best reply +19 | Best reply +12 | Best reply +22"
   expect tab.texts(fourth_suggestion)[0].starts_with("D Swim: ")
 
   tab.click("Suggest scoops")
@@ -123,4 +129,14 @@ test "the better swim comes after the scoops, to preview and press, and the swit
   expect text_of(tab, ".prompt") == words.forecast(Turn(first_pond([scoop(35, 22)]), swim(29, 17)))
   tab.click(fourth_suggestion)
   expect saved_moves(tab) == [scoop(35, 22), swim(29, 17)]
+}
+
+test "a suggestion never shows the reply from an earlier turn, and on the last turn there's none" {
+  tab = open_page()
+  resume_pond(tab, paddling(22))
+  expect tab.texts(css(".found small")).all(text => text.starts_with("Best reply +"))
+  click_cells(tab, [66, 65])
+  expect tab.texts(css(".found small")).first() == "Finding the best reply…"
+  wait(1s)
+  expect tab.texts(css(".found small"))[..3] == ["No reply", "No reply", "No reply"]
 }

@@ -2,8 +2,9 @@
 import widgets/shortcuts { Command }
 import widgets/toasts
 import ./hand
+import ./judge { Judge }
 import ./play
-import ./thinker { InWorker, Thinker }
+import ./thinker { Thinker }
 import ./views/board { Board }
 import ./views/caption { Caption }
 import ./views/chart { Chart }
@@ -14,7 +15,7 @@ import ./views/result { BestScoop, Verdict }
 import ./views/score { Score }
 import ./views/suggestions { Suggestions }
 
-with Thinker = InWorker {}
+with Thinker = thinker.InWorker {}, Judge = judge.InWorker {}
 
 type Action = let_go | undo | new_game | help
 

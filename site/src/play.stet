@@ -36,6 +36,11 @@ live persons_last_turn =
 
 pub live can_undo = @persons_last_turn is not none
 
+// The game as it would have been saved after this many turns.
+pub fn saved_after(count: Int) -> Saved {
+  Saved { settings: @settings, moves: @current.moves[..count] }
+}
+
 pub fn start(chosen: Setup) {
   @settings = chosen
   show(Game(ponds.numbered(chosen.pond)))
@@ -48,7 +53,7 @@ pub fn make(move: Move) {
 
 pub fn undo() {
   kept = @persons_last_turn else return
-  go_on_to(Saved { settings: @settings, moves: @current.moves[..kept] }.resume())
+  go_on_to(saved_after(kept).resume())
 }
 
 // A tab that was asleep may have missed another's saves. What it worked out from the older game is

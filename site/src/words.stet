@@ -1,6 +1,7 @@
 // The page's sentences.
 import ./rules/game { Game }
 import ./rules/grid { Cell }
+import ./rules/judgment { Weighed }
 import ./rules/mud { Scoops }
 import ./rules/pond { Kind, Team }
 import ./rules/story { Turn }
@@ -60,6 +61,10 @@ pub fn cells(count: Int) -> Text {
 
 pub fn changing_hands(turn: Turn) -> Text {
   "{turn.changes().size.with_noun("cell changes", "cells change")} hands"
+}
+
+pub fn best_reply(weighed: Weighed) -> Text {
+  weighed.reply.map(reply => "Best reply {signed(reply.swing)}") else "No reply"
 }
 
 pub table depth_name(scoops: Scoops) -> Str {

@@ -38,7 +38,10 @@ view Suggestion(index: Int, turn: Turn) {
     " "
     <span>
       if turn.move.kind == :swim { "Swim: " }
-      {words.changing_hands(turn)}
+      "{words.changing_hands(turn)} "
+      <small>
+        {advice.weighing_of(turn.move).map(it => words.best_reply(it)) else "Finding the best reply…"}
+      </small>
     </span>
     " "
     <strong>{words.signed(turn.swing())}</strong>
