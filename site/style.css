@@ -93,6 +93,9 @@ body { background: var(--night) }
 .rivals { display: grid; gap: 0.6rem }
 .rivals small { display: block; color: var(--muted-foreground) }
 
+/* It's as tall whatever it holds, or pressing the chart would move the chart. */
+#panel { flex: none; min-height: 14.25rem; outline: none }
+
 .notes h2 { margin: 0; font-size: 1.1rem; color: var(--cream) }
 
 .notes header { display: flex; align-items: center; justify-content: space-between; margin-bottom: 0.6rem }
@@ -146,12 +149,31 @@ body { background: var(--night) }
 .verdict h2 { margin: 0; font: 700 clamp(1.05rem, 3vw, 1.9rem) var(--font-heading); color: var(--ice) }
 .best-scoop { display: grid; gap: 0.5rem }
 
+.steps {
+  display: flex;
+  flex-wrap: wrap;
+  align-items: center;
+  justify-content: center;
+  gap: 0.25rem 1rem;
+  padding: 0.5rem 0.75rem;
+  border-top: 2px solid var(--mint);
+  background: #12302b;
+}
+
+.steps h2 { margin: 0; font-size: 1.2rem; color: var(--mint); font-variant-numeric: lining-nums }
+.steps .row { --gap: 0.4rem }
+
 @keyframes surface { from { opacity: 0; translate: 0 1rem } }
 @media (prefers-reduced-motion: no-preference) { .verdict { animation: surface 0.8s backwards } }
 
-.chart svg { display: block; width: 100%; max-height: 7rem; margin-top: 0.5rem }
-.chart line { stroke: #4d6865 }
-.chart rect { fill: var(--team) }
+.plot { max-width: 26rem; margin-top: 0.5rem }
+.chart svg { display: block; width: 100% }
+.chart line { stroke: #4d6865; pointer-events: none }
+.chart rect { fill: var(--team); cursor: pointer }
+.chart .column { fill: transparent; cursor: pointer }
+.chart .column:hover { fill: #ffffff18 }
+.chart .column.on-show { fill: #9ff0d450 }
+.chart p { color: var(--muted-foreground); font-size: 0.8rem }
 .chart .reading { stroke: white; stroke-width: 2 }
 .chart h2 { white-space: nowrap }
 

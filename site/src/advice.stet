@@ -17,7 +17,7 @@ pub live is_wanted = @preference.value
 // The one that a person is looking at, as its place in the list and the game's version then.
 var considered: (Int, Int)? = none
 
-live earthworks: List<Rated> = if @is_wanted and play.is_persons_turn {
+live earthworks: List<Rated> = if @is_wanted and play.can_move {
   search.best_earthworks(play.current, most_earthworks)
 } else {
   []

@@ -10,6 +10,7 @@ import ./views/caption { Caption }
 import ./views/chart { Chart }
 import ./views/help { Help }
 import ./views/legend { Legend }
+import ./views/looking_back { Steps }
 import ./views/new_game { NewGame }
 import ./views/result { BestScoop, Verdict }
 import ./views/score { Score }
@@ -20,7 +21,11 @@ with Thinker = thinker.InWorker {}, Judge = judge.InWorker {}
 type Action = let_go | undo | new_game | help
 
 const commands = [
-  Command { id: Action.let_go, label: "Put back what you picked", keys: "escape" },
+  Command {
+    id: Action.let_go,
+    label: "Put back what you picked, or stop looking back",
+    keys: "escape",
+  },
   Command { id: Action.undo, label: "Undo your last move", keys: "u" },
   Command { id: Action.new_game, label: "Set up a new game", keys: "n" },
   Command { id: Action.help, label: "Show these rules", keys: "?" },
@@ -32,7 +37,7 @@ var shows_help = false
 
 fn run(chosen: Action) {
   match chosen {
-    :let_go => hand.let_go()
+    :let_go => if play.past_turn is none { hand.let_go() } else { play.stop_looking_back() }
     :undo => play.undo()
     :new_game => @is_setting_up = true
     :help => @shows_help = true
@@ -52,16 +57,21 @@ view Page() {
         "Every cell belongs to the team that could swim there first. Hold the most when the pond freezes."
       </p>
     </header>
-    <div class="stage">
+    <div id="stage" class="stage">
       <Score/>
       <Board/>
-      if play.current.is_frozen() { <Verdict on.again={run(:new_game)}/> }
+      if play.past_turn is some(number) { <Steps number={number}/> }
+      if play.shown.is_frozen() { <Verdict on.again={run(:new_game)}/> }
       <Caption/>
     </div>
     <aside class="notes">
-      if play.current.is_frozen() { <BestScoop/> } else { <Suggestions/> }
-      <Legend/>
+      <div id="panel" tabindex="-1">
+        if play.past_turn is none {
+          if play.current.is_frozen() { <BestScoop/> } else { <Suggestions/> }
+        }
+      </div>
       <Chart/>
+      <Legend/>
       <Controls/>
     </aside>
     if @is_setting_up { <NewGame on.close={@is_setting_up = false}/> }

@@ -32,7 +32,7 @@ fn options_from(cell: Cell) -> List<Rated> {
 fn move_to(cell: Cell?) -> Move? { @options.first_where(option => option.move.to == cell)?.move }
 
 fn choose(cell: Cell?) {
-  if play.is_persons_turn {
+  if play.can_move {
     @choice = cell.map(it => Choice { cell: it, version: play.version })
   }
 }

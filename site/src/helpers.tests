@@ -96,7 +96,12 @@ pub fn expect_shows(tab: BrowserTab, survey: Survey) {
   if tab.is_checked("Suggest scoops") { tab.click("Suggest scoops") }
   tab.hover(css("h1"))
   wait(500ms)
-  for cell in grid.cells {
+  expect_shows_around(tab, survey, [])
+}
+
+// The same, but for the cells that have a mark on them.
+pub fn expect_shows_around(tab: BrowserTab, survey: Survey, marked: [Cell]) {
+  for cell in grid.cells.filter(cell => not marked.has(cell)) {
     if survey.pond.beetles.has(cell) {
       expect (cell, beetle_shown(tab, cell)) == (cell, survey.owner(cell))
       continue
@@ -157,3 +162,17 @@ pub fn first_pond(moves: [Move]) -> Game {
 pub fn saved_moves(tab: BrowserTab) -> List<Move> {
   json.decode<Saved>(tab.stored(:local, "game") else panic("nothing is saved")).moves
 }
+
+// Presses the chart's column for a turn, near its top, where there's seldom a bar.
+pub fn look_back_at(tab: BrowserTab, turn: Int) {
+  tab.point_at(css(".chart .column:nth-of-type({turn})"), 5.0, 1.0)
+  tab.pointer_down()
+  tab.pointer_up()
+}
+
+// The turn that the page says it's showing, or none if it's showing the game.
+pub fn turn_on_show(tab: BrowserTab) -> Int? {
+  (try text_of(tab, ".steps h2").strip_prefix("Looking back at turn ")).to_int()
+}
+
+pub fn score(tab: BrowserTab) -> Text { text_of(tab, ".tally strong") }

@@ -21,6 +21,12 @@ pub var current = @saved.value.resume()
 // This counts the changes to the game, so that what was begun before one can be dropped.
 pub var version = 0
 
+// The played turn that's being looked back at, counted from 1.
+pub var past_turn: Int? = none
+
+// The position that the page shows. Looking back, it's the one just before that turn's move.
+pub live shown = if @past_turn is some(turn) { saved_after(turn - 1).resume() } else { @current }
+
 pub live turns = story.turns(ponds.numbered(@settings.pond), @current.moves)
 
 pub live best_scoop = if @current.is_frozen() { story.best_scoop(@turns) } else { none }
@@ -28,18 +34,24 @@ pub live best_scoop = if @current.is_frozen() { story.best_scoop(@turns) } else 
 pub live is_computers_turn =
   not @current.is_frozen() and @current.team_to_move() == :violet and @settings.rival != :friend
 
-pub live is_persons_turn = not @current.is_frozen() and not @is_computers_turn
+pub live can_move = not @current.is_frozen() and not @is_computers_turn and @past_turn is none
 
 // Undo goes back to before a person's last move, and so takes the computer's reply with it.
 live persons_last_turn =
   @turns.find_last_where(turn => turn.team == :gold or @settings.rival == :friend)
 
-pub live can_undo = @persons_last_turn is not none
+pub live can_undo = @persons_last_turn is not none and @past_turn is none
 
 // The game as it would have been saved after this many turns.
 pub fn saved_after(count: Int) -> Saved {
   Saved { settings: @settings, moves: @current.moves[..count] }
 }
+
+pub fn look_at(turn: Int) {
+  if 1 <= turn <= @current.moves.size { @past_turn = turn }
+}
+
+pub fn stop_looking_back() { @past_turn = none }
 
 pub fn start(chosen: Setup) {
   @settings = chosen
@@ -48,12 +60,11 @@ pub fn start(chosen: Setup) {
 
 // Makes a person's move.
 pub fn make(move: Move) {
-  if @is_persons_turn and @current.allows(move) { go_on_to(@current.after(move)) }
+  if @can_move and @current.allows(move) { go_on_to(@current.after(move)) }
 }
 
 pub fn undo() {
-  kept = @persons_last_turn else return
-  go_on_to(saved_after(kept).resume())
+  if @can_undo and @persons_last_turn is some(kept) { go_on_to(saved_after(kept).resume()) }
 }
 
 // A tab that was asleep may have missed another's saves. What it worked out from the older game is
@@ -66,15 +77,22 @@ fn go_on_to(take next: Game) {
 
 fn show(take next: Game) {
   @saved.set(Saved { settings: @settings, moves: next.moves })
-  @current = next
-  @version += 1
+  take_up(@settings, next)
 }
 
 // If the save has been erased or spoiled, this tab's game may be the only copy, so it stays.
 fn follow_other_tab() {
   latest = @saved.found else return
-  @settings = latest.settings
-  @current = latest.resume()
+  take_up(latest.settings, latest.resume())
+}
+
+fn take_up(take chosen: Setup, take next: Game) {
+  if @past_turn is some(turn) and not saved_after(turn).leads_to(chosen, next.moves) {
+    stop_looking_back()
+  }
+
+  @settings = chosen
+  @current = next
   @version += 1
 }
 

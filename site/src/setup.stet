@@ -45,3 +45,10 @@ pub fn Saved.resume(self) -> Game {
 
   game.replay(ponds.numbered(@settings.pond), @moves) else panic("a save is checked as it's read")
 }
+
+// Whether a game with these settings and moves is this one, or went on from it.
+pub fn Saved.leads_to(self, settings: Setup, moves: [Move]) -> Bool {
+  claim result == (settings == @settings and every at, move in @moves { moves.get(at) == move })
+
+  settings == @settings and moves.size >= @moves.size and moves[..@moves.size] == @moves
+}

@@ -55,6 +55,10 @@ pub fn news(turn: Turn) -> Text {
   "{team_name(turn.team)} {deed}, and {cells(turn.changes().size)} changed hands."
 }
 
+pub fn just_before(turn: Turn) -> Text {
+  "This is the pond just before {team_name(turn.team)}'s {turn.move.kind.name}."
+}
+
 pub fn cells(count: Int) -> Text {
   if count == 0 { "no cells" } else { count.with_noun("cell", "cells") }
 }

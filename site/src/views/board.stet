@@ -3,6 +3,7 @@ import browser
 import page
 import ../advice
 import ../hand
+import ../lookback
 import ../picture/brush { Pen }
 import ../picture/layout { Frame }
 import ../picture/marks
@@ -10,6 +11,7 @@ import ../picture/motion { Motion }
 import ../picture/scene
 import ../play
 import ../rules/grid { Cell }
+import ../rules/story { Turn }
 
 pub view Board() {
   <canvas
@@ -17,7 +19,7 @@ pub view Board() {
     role="application"
     tabindex="0"
     aria-label="The pond. Move with the arrow keys, and pick with Enter."
-    class.playable={play.is_persons_turn and hand.pointed is not none}
+    class.playable={play.can_move and hand.pointed is not none}
     on.mount={await animate(element)}
     on.pointerdown={if event.button == 0 { hand.press_on(cell_under(event), event.id) }}
     on.pointermove={hand.point_at(cell_under(event))}
@@ -55,18 +57,33 @@ fn move_cursor(right: Int, down: Int) {
 
 fn animate(canvas: HTMLCanvasElement) {
   var easel = scene.easel_for(canvas) else return
-  var motion = Motion(play.current)
+  var motion = Motion(play.shown), last_turn_shown = play.past_turn
   var last_frame = await Window.next_frame()
   loop {
     now = await Window.next_frame()
 
     // For someone who wants less motion, each change is over within one frame.
     is_still = Window.matches_media("(prefers-reduced-motion: reduce)")
-    motion.advance(play.current, if is_still { 60.0 } else { (now - last_frame) / 1000.0 })
+
+    // So is a jump to another turn, or its marks would lie over a pond that the game never had.
+    is_at_once = is_still or play.past_turn != last_turn_shown
+    motion.advance(play.shown, if is_at_once { 60.0 } else { (now - last_frame) / 1000.0 })
     last_frame = now
+    last_turn_shown = play.past_turn
     seconds = if is_still { 0.0 } else { now / 1000.0 }
     easel.draw(motion, seconds)
-    draw_marks(easel.pen, seconds)
+    match lookback.turn {
+      some(turn) => draw_past_marks(easel.pen, turn, seconds)
+      none => draw_marks(easel.pen, seconds)
+    }
+  }
+}
+
+fn draw_past_marks(pen: Pen, turn: Turn, seconds: F64) {
+  marks.draw_arrow(pen, turn.move, color: brush.team_color(turn.team))
+  if hand.pointed is some(cell) {
+    marks.draw_cursor(pen, cell)
+    marks.draw_race(pen, turn.before, cell, seconds)
   }
 }
 

@@ -1,22 +1,24 @@
 // The two lines under the pond: what just happened, and what to do next.
 import ../advice
 import ../hand
+import ../lookback
 import ../play
 import ../words
 
 pub view Caption() {
   <div class="caption" role="status">
-    <p class="news">
-      {
-        play.turns.last().map(turn => words.news(turn))
-          else "Violet opens, and Gold has the last word."
-      }
-    </p>
+    <p class="news">{news()}</p>
     <p class="prompt">{prompt()}</p>
   </div>
 }
 
+fn news() -> Text {
+  if lookback.turn is some(turn) { return words.just_before(turn) }
+  play.turns.last().map(turn => words.news(turn)) else "Violet opens, and Gold has the last word."
+}
+
 fn prompt() -> Text {
+  if play.past_turn is not none { return "Point at a cell to see the routes to it." }
   if play.is_computers_turn { return "{play.settings.rival.title} is sizing up the mud…" }
   if (advice.preview else hand.preview) is some(turn) { return words.forecast(turn) }
   if hand.options.first() is some(option) { return words.where_to(option.move.kind) }

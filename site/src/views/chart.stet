@@ -1,5 +1,6 @@
 // A bar for each turn, which goes up while Gold leads and down while Violet does.
 import widgets/list_keys
+import ../lookback
 import ../play
 import ../rules/game { turn_count }
 import ../words
@@ -23,8 +24,28 @@ pub view Chart() {
 
   fn use_key(event: KeyEvent) {
     if event.alt or event.ctrl or event.meta { return }
-    step(list_keys.move_for(event.key, :row) else return)
+    if event.key is "Enter" | " " {
+      if @reading is some(turn) { press(turn) }
+    } else {
+      step(list_keys.move_for(event.key, :row) else return)
+    }
+
     event.prevent_default()
+  }
+
+  // A bar can be too short to press, so its whole column takes the press.
+  fn use_click(event: PointerEvent) {
+    turn = (event.x / event.width * F64(turn_count)).floor().to_int() else return
+    if 0 <= turn < @leads.size { press(turn) }
+  }
+
+  fn start_reading() {
+    if play.past_turn is some(number) { @chosen = number - 1 } else { step(:last) }
+  }
+
+  fn press(turn: Size) {
+    @chosen = turn
+    lookback.visit(turn + 1)
   }
 
   <section class="chart">
@@ -38,36 +59,47 @@ pub view Chart() {
         }
       </small>
     </header>
-    <svg
-      viewBox="0 {-half_height} {turn_count * turn_width} {2.0 * half_height}"
-      role="application"
-      tabindex="0"
-      aria-label={words.standing(play.current.survey.lead(:gold))}
-      on.focus={step(:last)}
-      on.keydown={use_key(event)}
-      on.blur={@chosen = none}
-    >
-      for turn in 0..turn_count {
-        <line
-          x1={turn * turn_width + 1}
-          x2={(turn + 1) * turn_width - 1}
-          class.reading={@reading == turn}
-        />
-      }
-      for turn, lead in @leads key turn {
-        height = half_height * F64(lead.abs()) / F64(@tallest)
-        <rect
-          class={if lead > 0 { "gold" } else { "violet" }}
-          class.reading={@reading == turn}
-          x={turn * turn_width + 1}
-          y={if lead > 0 { -height } else { 0.0 }}
-          width={turn_width - 2}
-          height={height}
-          rx="1.5"
-        >
-          <title>{words.standing_after(turn + 1, lead)}</title>
-        </rect>
-      }
-    </svg>
+    <div class="plot" role="presentation" on.click={use_click(event)}>
+      <svg
+        viewBox="0 {-half_height} {turn_count * turn_width} {2.0 * half_height}"
+        role="application"
+        tabindex="0"
+        aria-label={words.standing(play.current.survey.lead(:gold))}
+        aria-describedby="chart-hint"
+        on.focus={start_reading()}
+        on.keydown={use_key(event)}
+        on.blur={@chosen = none}
+      >
+        for turn in 0..@leads.size {
+          <path
+            class="column"
+            class.on-show={play.past_turn == turn + 1}
+            d="M {turn * turn_width} {-half_height} h {turn_width} V {half_height} h {-turn_width} z"
+          />
+        }
+        for turn in 0..turn_count {
+          <line
+            x1={turn * turn_width + 1}
+            x2={(turn + 1) * turn_width - 1}
+            class.reading={@reading == turn}
+          />
+        }
+        for turn, lead in @leads key turn {
+          height = half_height * F64(lead.abs()) / F64(@tallest)
+          <rect
+            class={if lead > 0 { "gold" } else { "violet" }}
+            class.reading={@reading == turn}
+            x={turn * turn_width + 1}
+            y={if lead > 0 { -height } else { 0.0 }}
+            width={turn_width - 2}
+            height={height}
+            rx="1.5"
+          >
+            <title>{words.standing_after(turn + 1, lead)}</title>
+          </rect>
+        }
+      </svg>
+    </div>
+    <p id="chart-hint">"Press a played turn to look back at it."</p>
   </section>
 }

@@ -29,7 +29,7 @@ pub view Help(on.close, children: view()) {
     </p>
     <p>
       "With a keyboard, Tab to the pond, move with the arrow keys, and pick with Enter or Space. "
-      "On the chart, the left and right arrows go through the turns."
+      "On the chart, the left and right arrows go through the turns, and Enter looks back at one."
     </p>
     children()
     <footer><button class="primary" on.click={on.close()}>"Back to the pond"</button></footer>

@@ -17,7 +17,7 @@ pub view Legend() {
     </ul>
     <p class="race" aria-live="polite">
       if hand.inspected is some(cell) {
-        {words.race(play.current.survey, cell)}
+        {words.race(play.shown.survey, cell)}
       } else {
         "Point at any cell to see both teams' quickest routes to it."
       }

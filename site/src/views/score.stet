@@ -4,16 +4,16 @@ import ../rules/pond { Team }
 import ../words
 
 pub view Score() {
-  live survey = play.current.survey
+  live survey = play.shown.survey
 
   <section class="score" aria-label="Score">
     <Tally team={:gold}/>
     <p class="countdown">
       <strong>
-        if play.current.is_frozen() {
+        if play.shown.is_frozen() {
           "Frozen"
         } else {
-          "{play.current.turns_left().with_noun("turn", "turns")} to the freeze"
+          "{play.shown.turns_left().with_noun("turn", "turns")} to the freeze"
         }
       </strong>
       <small>"{@survey.held_by(none)} neutral"</small>
@@ -28,10 +28,10 @@ pub view Score() {
 }
 
 view Tally(team: Team) {
-  live is_to_move = not play.current.is_frozen() and play.current.team_to_move() == team
+  live is_to_move = not play.shown.is_frozen() and play.shown.team_to_move() == team
 
   <p class="tally {team.name}" class.to-move={@is_to_move}>
-    <strong>{play.current.survey.held_by(team)}</strong>
+    <strong>{play.shown.survey.held_by(team)}</strong>
     <span>{words.team_name(team)}</span>
   </p>
 }

@@ -40,7 +40,10 @@ view Suggestion(index: Int, turn: Turn) {
       if turn.move.kind == :swim { "Swim: " }
       "{words.changing_hands(turn)} "
       <small>
-        {advice.weighing_of(turn.move).map(it => words.best_reply(it)) else "Finding the best reply…"}
+        {
+          advice.weighing_of(turn.move).map(it => words.best_reply(it))
+            else "Finding the best reply…"
+        }
       </small>
     </span>
     " "
@@ -50,7 +53,7 @@ view Suggestion(index: Int, turn: Turn) {
 
 fn why_none() -> Text {
   if not advice.is_wanted { return "You're finding your own." }
-  if not play.is_persons_turn {
+  if not play.can_move {
     return "On your turn, the page tries every scoop and lists the best."
   }
 

@@ -1,0 +1,143 @@
+import json
+import test_tabs { BrowserTab, css, wait }
+import ./helpers {
+  canvas, click_cells, expect_shows_around, first_pond, look_back_at, open_page, point_at_cell,
+  resume_pond, saved_moves, score, start_game, text_of, turn_on_show, turns_left,
+}
+import ./rules/game { paddling }
+import ./rules/judgment { the_game }
+import ./rules/pond { scoop, swim }
+import ./setup { Saved, Setup }
+import ./words
+
+with test_tabs
+
+fn open_game(turns: Int) -> BrowserTab {
+  tab = open_page()
+  resume_pond(tab, the_game[..turns])
+  tab
+}
+
+test "a played turn shows the pond, the score and the routes as they were just before its move" {
+  set_time_limit(120s)
+  tab = open_game(24)
+  look_back_at(tab, 8)
+  wait(500ms)
+  before = first_pond(the_game[..7]).survey
+  expect turn_on_show(tab) == 8
+    and score(tab) == "43 | 71"
+    and text_of(tab, ".to-move span") == "Gold"
+  expect text_of(tab, ".news") == "This is the pond just before Gold's scoop."
+  expect tab.count(css(".verdict")) == 0
+  expect_shows_around(tab, before, [58, 86])
+
+  point_at_cell(tab, 45)
+  expect text_of(tab, ".race") == words.race(before, 45)
+  expect words.race(before, 45) != words.race(first_pond(the_game).survey, 45)
+}
+
+type Device = mouse | finger | keys
+
+test "a mouse, a finger or the keys can press a turn, even one that left the teams level" {
+  (tab, device) = (open_page(), each(Device.all))
+  resume_pond(tab, paddling(6))
+  for (turn, target) in [(4, ".chart .column:nth-of-type(4)"), (1, ".chart rect:nth-of-type(1)")] {
+    match device {
+      :mouse => tab.click(css(target))
+      :finger => tab.tap(css(target))
+      :keys => {
+        tab.press_in(css(".chart svg"), "home")
+        for _ in 1..turn { tab.press("right") }
+        tab.press(if turn == 1 { "space" } else { "enter" })
+      }
+    }
+
+    expect turn_on_show(tab) == turn
+    expect tab.count(css(".on-show:nth-of-type({turn})")) == 1
+  }
+}
+
+test "stepping through a whole game, with U and clicks on the way, changes nothing" {
+  set_time_limit(120s)
+  tab = open_game(24)
+  save = tab.stored(:local, "game")
+  look_back_at(tab, 1)
+  expect score(tab) == "59 | 59"
+  for at, move in the_game {
+    survey = first_pond(the_game[..at]).survey
+    tab.press("u")
+    click_cells(tab, [move.from, move.to])
+    expect turn_on_show(tab) == at + 1
+    expect score(tab) == "{survey.held_by(:gold)} | {survey.held_by(:violet)}"
+    expect tab.is_disabled("Earlier") == (at == 0) and tab.is_disabled("Later") == (at == 23)
+    if at < 23 { tab.click("Later") }
+  }
+
+  tab.click("Earlier")
+  expect turn_on_show(tab) == 23
+  tab.click("Later")
+  tab.press("escape")
+  expect turn_on_show(tab) is none and score(tab) == "41 | 76" and turns_left(tab) == 0
+  expect tab.stored(:local, "game") == save
+}
+
+test "during a game there are no suggestions, moves or Undo, until the way back or a reload" {
+  tab = open_game(2)
+  click_cells(tab, [93])
+  look_back_at(tab, 1)
+  expect tab.count(css(".suggestions")) == 0 and tab.is_disabled("Undo")
+
+  // This swim is legal both then and now, and its beetle had been picked up.
+  click_cells(tab, [105, 93, 105])
+  tab.press_in(canvas, "enter")
+  tab.press("u")
+  expect saved_moves(tab) == the_game[..2] and turn_on_show(tab) == 1
+
+  if each(true, false) { tab.click("Back to the game") } else { tab.reload() }
+  expect turn_on_show(tab) is none and text_of(tab, ".prompt").starts_with("Your turn, Violet")
+  expect tab.count(css(".suggestions")) == 1 and tab.is_enabled("Undo")
+}
+
+test "the computer still makes its move, on time, and the view stays put" {
+  tab = open_page()
+  wait(2s)
+  click_cells(tab, [57, 58])
+  wait(1s)
+  look_back_at(tab, 1)
+  expect tab.count(css(".chart rect")) == 2
+  wait(600ms)
+  expect saved_moves(tab).size == 3 and tab.count(css(".chart rect")) == 3
+  expect turn_on_show(tab) == 1 and score(tab) == "59 | 59"
+}
+
+test "the view returns to the game just when another tab changes it up to that turn" {
+  set_time_limit(120s)
+  tab = open_page()
+  friends = Setup { rival: :friend }
+  for (settings, moves, stays) in [
+    (friends, paddling(9), true),
+    (friends, paddling(4), true),
+    (friends, paddling(4) + [swim(65, 64)], true),
+    (friends, paddling(3), false),
+    (friends, paddling(3) + [scoop(87, 73)], false),
+    (friends, paddling(0) + [swim(65, 64), swim(57, 56), swim(64, 65), swim(56, 57)], false),
+    (Setup { rival: :digger }, paddling(5), false),
+    (Setup { pond: 12, rival: :friend }, paddling(0), false),
+  ] {
+    tab.store(:local, "game", json.encode(Saved { settings: friends, moves: paddling(6) }))
+    look_back_at(tab, 4)
+    tab.store(:local, "game", json.encode(Saved { settings, moves }))
+    expect (moves, turn_on_show(tab)) == (moves, if stays { some(4) } else { none })
+
+    // Once it has returned, it doesn't look back again by itself.
+    tab.store(:local, "game", json.encode(Saved { settings: friends, moves: paddling(7) }))
+    expect (turn_on_show(tab) is not none) == stays
+  }
+}
+
+test "a new game ends the look back, even in the same pond" {
+  tab = open_game(3)
+  look_back_at(tab, 1)
+  start_game(tab, "A friend", 1)
+  expect turn_on_show(tab) is none and saved_moves(tab) == []
+}
