@@ -100,13 +100,19 @@ body { background: var(--night) }
 
 .notes header { display: flex; align-items: center; justify-content: space-between; margin-bottom: 0.6rem }
 .found { display: grid; grid-template-rows: repeat(4, 2.75rem); gap: 0.35rem; outline: none }
-.found button { height: auto; padding-block: 0; justify-content: start; gap: 0.7rem; text-align: start; line-height: 1.25 }
-.found small { display: block; color: var(--muted-foreground) }
-.found b { flex: none; width: 1.5rem; text-align: center; border-radius: 1rem; background: var(--mint); color: var(--night); line-height: 1.5rem }
-.found strong { margin-left: auto; color: var(--mint); font-size: 1.05rem }
+:is(.found, .moves) button { height: auto; padding-block: 0; justify-content: start; gap: 0.7rem; text-align: start; line-height: 1.25 }
+:is(.found, .moves) small { display: block; color: var(--muted-foreground) }
+:is(.found, .moves) b { flex: none; width: 1.5rem; text-align: center; border-radius: 1rem; background: var(--mint); color: var(--night); line-height: 1.5rem }
+:is(.found, .moves) strong { margin-left: auto; color: var(--mint); font-size: 1.05rem }
 
-.found p {
-  grid-row: 1 / -1;
+.moves { display: grid; grid-template-rows: repeat(2, 3.75rem); gap: 0.35rem }
+.moves .played b { background: var(--team) }
+.moves .played strong { color: var(--team) }
+.moves [aria-pressed="true"] { box-shadow: inset 0 0 0 2px var(--cream) }
+
+:is(.found, .moves) p:only-child { grid-row: 1 / -1 }
+
+:is(.found, .moves) p {
   display: grid;
   place-content: center;
   padding: 1rem;

@@ -10,7 +10,7 @@ import ./views/caption { Caption }
 import ./views/chart { Chart }
 import ./views/help { Help }
 import ./views/legend { Legend }
-import ./views/looking_back { Steps }
+import ./views/looking_back { Comparison, Steps }
 import ./views/new_game { NewGame }
 import ./views/result { BestScoop, Verdict }
 import ./views/score { Score }
@@ -66,8 +66,9 @@ view Page() {
     </div>
     <aside class="notes">
       <div id="panel" tabindex="-1">
-        if play.past_turn is none {
-          if play.current.is_frozen() { <BestScoop/> } else { <Suggestions/> }
+        match play.past_turn {
+          some(number) => <Comparison number={number}/>
+          none => if play.current.is_frozen() { <BestScoop/> } else { <Suggestions/> }
         }
       </div>
       <Chart/>

@@ -1,13 +1,14 @@
 // Where moves are weighed against their replies, without holding up the page. It's a port so that a
 // test can make the worker fail.
 import worker
-import ./rules/judgment { Weighed }
+import ./rules/judgment { Judgment, Search, Weighed }
 import ./rules/pond { Move }
 import ./setup { Saved }
 
 // Each operation is about a move that could come next in the game.
 pub port Judge {
   weigh(game: Saved, move: Move) within 3s -> weighed(Weighed) | not_loaded
+  judge(game: Saved, move: Move) within 3s -> judged(Judgment) | not_loaded
 }
 
 pub data InWorker {}
@@ -15,6 +16,10 @@ pub data InWorker {}
 pub InWorker is Judge {
   fn weigh(self, game: Saved, move: Move) -> Judge.weigh {
     :weighed(await worker.run(() => judgment.weigh(game.resume(), move)) else return :not_loaded)
+  }
+
+  fn judge(self, game: Saved, move: Move) -> Judge.judge {
+    :judged(await worker.run(() => judgment.judge(game.resume(), move)) else return :not_loaded)
   }
 }
 
@@ -30,4 +35,17 @@ pub fn weigh(game: Saved, move: Move) -> Weighed {
   @has_worker_failed = true
   await sleep(breather)
   judgment.weigh(game.resume(), move)
+}
+
+pub fn judge(game: Saved, move: Move) -> Judgment {
+  if not @has_worker_failed and await Judge.judge(game, move) is :judged(found) { return found }
+  @has_worker_failed = true
+  await sleep(breather)
+  var looking = Search(game.resume())
+  while looking.moves_left() > 0 {
+    await sleep(breather)
+    looking.try_next()
+  }
+
+  looking.judgment_of(move)
 }

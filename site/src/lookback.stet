@@ -1,18 +1,68 @@
-// Going through the turns that have been played.
+// Going through the turns that have been played, and judging them.
 import page
 import ./advice
 import ./hand
+import ./judge
 import ./play
+import ./rules/judgment { Judgment, Weighed }
 import ./rules/story { Turn }
+import ./setup { Saved }
+
+pub table Side | letter: Str | title: Str {
+  played       | "P"         | "Played"
+  best         | "B"         | "Best"
+}
+
+// Each is kept under the game up to the end of its turn, so it can't be taken for another game's.
+var judgments = Map<Saved, Judgment>()
+
+// Which of the turn's two moves is being previewed.
+pub var choice: Side? = none
 
 pub live turn: Turn? = play.past_turn.map(number => play.turns[number - 1])
+pub live judged: Judgment? = judgment_of(try play.past_turn)
+
+pub live chosen: Weighed? = match try @choice {
+  :played => @judged?.played
+  :best => @judged?.best
+}
+
+pub live preview: Turn? = @chosen.map(weighed => Turn(play.shown, weighed.move))
+
+fn judgment_of(number: Int) -> Judgment? { @judgments.get(play.saved_after(number)) }
+
+pub fn step_to(number: Int) {
+  @choice = none
+  play.look_at(number)
+}
 
 pub fn visit(number: Int) {
   hand.let_go()
   advice.consider(none)
-  play.look_at(number)
+  step_to(number)
 
   // In a small window, whatever was pressed may be a long way from the pond.
   Window.scroll_into_view("panel")
   Window.scroll_into_view("stage")
+}
+
+pub fn toggle(side: Side) {
+  @choice = if @choice == side { none } else { side }
+}
+
+// The game up to the end of the turn that's to be judged now.
+live next_to_judge: Saved? = if @judged is none {
+  play.past_turn.map(number => play.saved_after(number))
+} else {
+  none
+}
+
+task judge_turns {
+  restart on @next_to_judge
+
+  game = copy @next_to_judge else return
+  last = game.moves.size - 1
+  found = await judge.judge(play.saved_after(last), game.moves[last])
+  @judgments.retain((known, _) => known.leads_to(play.settings, play.current.moves))
+  @judgments[game] = found
 }

@@ -141,3 +141,76 @@ test "a new game ends the look back, even in the same pond" {
   start_game(tab, "A friend", 1)
   expect turn_on_show(tab) is none and saved_moves(tab) == []
 }
+
+fn moves_listed(tab: BrowserTab) -> List<Text> { tab.texts(css(".moves > *")) }
+
+test "a turn is judged once the page has said so, and either move can be previewed" {
+  tab = open_game(9)
+  look_back_at(tab, 8)
+  expect moves_listed(tab) == ["Judging this turn…"]
+    and text_of(tab, ".prompt") == "Judging this turn…"
+  wait(100ms)
+  expect moves_listed(tab) == [
+    "P Played: scoop Gain +2 · Best reply +14 Net −12",
+    "B Best: swim Gain +40 · Best reply +17 Net +23",
+  ]
+
+  expect text_of(tab, ".prompt") == "Gold missed 35. Choose either move to preview it."
+  tab.click(css(".moves .best"))
+  expect text_of(tab, ".prompt") == "With this swim: Gold 43 → 61, Violet 71 → 49."
+  expect text_of(tab, ".news") == "Violet's best reply is the swim marked R, for +17."
+  tab.click(css(".moves .played"))
+  expect text_of(tab, ".prompt") == "With this scoop: Gold 43 → 43, Violet 71 → 69."
+  expect score(tab) == "43 | 71" and saved_moves(tab) == the_game[..9]
+  tab.click(css(".moves .played"))
+  expect text_of(tab, ".prompt").starts_with("Gold missed 35.")
+
+  tab.click(css(".moves .best"))
+  tab.click("Later")
+  wait(100ms)
+  expect score(tab) == "43 | 69" and text_of(tab, ".prompt").starts_with("Violet missed 4.")
+  expect moves_listed(tab) == [
+    "P Played: swim Gain +14 · Best reply +35 Net −21",
+    "B Best: scoop Gain 0 · Best reply +17 Net −17",
+  ]
+}
+
+test "the first turn missed 1, the second nothing, and the last has no reply" {
+  set_time_limit(120s)
+  tab = open_game(24)
+  for (turn, finding, played, best) in [
+    (
+      1,
+      "Violet missed 1.",
+      "Gain +17 · Best reply +18 Net −1",
+      "B Best: swim Gain +8 · Best reply +8 Net 0",
+    ),
+    (2, "Nothing was better", "Gain +17 · Best reply +17 Net 0", "Nothing was better."),
+    (
+      24,
+      "Gold missed 30.",
+      "Gain +2 · No reply Net +2",
+      "B Best: swim Gain +32 · No reply Net +32",
+    ),
+  ] {
+    look_back_at(tab, turn)
+    wait(100ms)
+    expect moves_listed(tab) == ["P Played: scoop {played}", best]
+    expect text_of(tab, ".prompt").starts_with(finding)
+  }
+
+  tab.click(css(".moves .best"))
+  expect text_of(tab, ".news") == "The pond freezes next, so there's no reply."
+}
+
+test "a turn that's taken back and played differently is judged afresh" {
+  tab = open_game(1)
+  look_back_at(tab, 1)
+  wait(100ms)
+  for key in ["escape", "u"] { tab.press(key) }
+  click_cells(tab, [93, 105])
+  look_back_at(tab, 1)
+  wait(100ms)
+  expect moves_listed(tab)
+    == ["P Played: swim Gain +8 · Best reply +8 Net 0", "Nothing was better."]
+}

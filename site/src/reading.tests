@@ -5,16 +5,16 @@ import ./rules/grid { Cell }
 
 // A character is read as the one of these that it's most like, once that's stretched to fit it.
 // They're rough, so as not to depend on one font, and there's a 1 with a foot and one without.
-const characters = "01123456789ABC★+sD"
+const characters = "01123456789ABC★+sDPR"
 
 const shapes: List<Text> = [
-  ".###. ####. ..### ####. ####. ..##. ##### .###. ##### .###. .###. ..#.. ####. .#### ..#.. ..#.. .#### ####.",
-  "##.## #.##. ##### ...## ...## .###. ##... ##... ...## ##.## ##.## .###. ##.## ##... ..#.. ..#.. ##... ##.##",
-  "##.## ..##. ...## ...## ...## .#.#. ####. ####. ...#. ##.## ##.## .#.#. ##.## #.... ##### ..#.. ###.. #...#",
-  "##.## ..##. ...## ..##. .###. #..#. ...## ##.## ..##. .###. ##### .#.#. ####. #.... .###. ##### .#### #...#",
-  "##.## ..##. ...## .##.. ...## ##### ...## ##.## ..#.. ##.## ...## .###. ##.## #.... .###. ..#.. ...## #...#",
-  "##.## ..##. ...## ##... ...## ##### ...## ##.## .##.. ##.## ...## ##.## ##.## ##... .#.#. ..#.. ...## ##.##",
-  ".###. ##### ...## ##### ####. ...#. ####. .###. .#... .###. ####. #...# ####. .#### .#.#. ..#.. ####. ####.",
+  ".###. ####. ..### ####. ####. ..##. ##### .###. ##### .###. .###. ..#.. ####. .#### ..#.. ..#.. .#### ####. ####. ####.",
+  "##.## #.##. ##### ...## ...## .###. ##... ##... ...## ##.## ##.## .###. ##.## ##... ..#.. ..#.. ##... ##.## ##.## ##.#.",
+  "##.## ..##. ...## ...## ...## .#.#. ####. ####. ...#. ##.## ##.## .#.#. ##.## #.... ##### ..#.. ###.. #...# ##.## ##.#.",
+  "##.## ..##. ...## ..##. .###. #..#. ...## ##.## ..##. .###. ##### .#.#. ####. #.... .###. ##### .#### #...# ####. ####.",
+  "##.## ..##. ...## .##.. ...## ##### ...## ##.## ..#.. ##.## ...## .###. ##.## #.... .###. ..#.. ...## #...# ##... ##.#.",
+  "##.## ..##. ...## ##... ...## ##### ...## ##.## .##.. ##.## ...## ##.## ##.## ##... .#.#. ..#.. ...## ##.## ##... ##.##",
+  ".###. ##### ...## ##### ####. ...#. ####. .###. .#... .###. ####. #...# ####. .#### .#.#. ..#.. ####. ####. ##... ##.##",
 ]
 
 // Samples are this far apart, in cells' widths. A capital is about 13 of them high.
@@ -26,7 +26,7 @@ type Column = List<Bool>
 
 // The letter or the star that's on a cell.
 pub fn letter_on(tab: BrowserTab, cell: Cell) -> Text {
-  characters_in(scan_tag(tab, cell, 0.0, 0.0)).map(ink => closest(ink, "ABCD★")).join("")
+  characters_in(scan_tag(tab, cell, 0.0, 0.0)).map(ink => closest(ink, "ABCDPR★")).join("")
 }
 
 // The number that's on a cell, or this many cells' widths from its middle. It keeps its sign and

@@ -1,7 +1,7 @@
 // The page's sentences.
 import ./rules/game { Game }
 import ./rules/grid { Cell }
-import ./rules/judgment { Weighed }
+import ./rules/judgment { Judgment, Weighed }
 import ./rules/mud { Scoops }
 import ./rules/pond { Kind, Team }
 import ./rules/story { Turn }
@@ -69,6 +69,21 @@ pub fn changing_hands(turn: Turn) -> Text {
 
 pub fn best_reply(weighed: Weighed) -> Text {
   weighed.reply.map(reply => "Best reply {signed(reply.swing)}") else "No reply"
+}
+
+pub fn answer(weighed: Weighed, team: Team) -> Text {
+  reply = weighed.reply else return "The pond freezes next, so there's no reply."
+  "{team_name(team.other())}'s best reply is the {reply.move.kind.name} marked R, for {signed(reply.swing)}."
+}
+
+pub const judging = "Judging this turn…"
+
+pub fn finding(judged: Judgment) -> Text {
+  if judged.missed() == 0 {
+    return "Nothing was better than {team_name(judged.team)}'s move."
+  }
+
+  "{team_name(judged.team)} missed {judged.missed()}. Choose either move to preview it."
 }
 
 pub table depth_name(scoops: Scoops) -> Str {

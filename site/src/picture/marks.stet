@@ -10,7 +10,7 @@ import ./brush { Pen, team_color }
 import ./layout { Point, center_of }
 
 const ink = "#0b1514"
-const mint = "#9ff0d4"
+pub const mint = "#9ff0d4"
 const paper = "#f6fbf4"
 
 pub fn draw_cursor(pen: Pen, cell: Cell) {
@@ -30,6 +30,22 @@ pub fn draw_option(pen: Pen, option: Rated) {
 pub fn draw_suggestion(pen: Pen, move: Move, letter: Str) {
   draw_arrow(pen, move, color: mint)
   draw_tag(pen, center_of(move.from), letter, mint)
+}
+
+pub data Lettered { move: Move, letter: Text, color: Text }
+
+// If another move's letter is in the cell where this one starts, this one's goes where it ends.
+pub fn draw_lettered(pen: Pen, moves: [Lettered]) {
+  for one in moves { draw_arrow(pen, one.move, color: one.color) }
+  for at, one in moves {
+    is_taken = moves[..at].any(earlier => earlier.move.from == one.move.from)
+    draw_tag(
+      pen,
+      center_of(if is_taken { one.move.to } else { one.move.from }),
+      one.letter,
+      one.color,
+    )
+  }
 }
 
 // Puts a token in each cell that would change hands, in its new owner's color.

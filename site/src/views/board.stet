@@ -3,14 +3,15 @@ import browser
 import page
 import ../advice
 import ../hand
-import ../lookback
+import ../lookback { Side }
 import ../picture/brush { Pen }
 import ../picture/layout { Frame }
-import ../picture/marks
+import ../picture/marks { Lettered }
 import ../picture/motion { Motion }
 import ../picture/scene
 import ../play
 import ../rules/grid { Cell }
+import ../rules/pond { Move, Team }
 import ../rules/story { Turn }
 
 pub view Board() {
@@ -80,11 +81,36 @@ fn animate(canvas: HTMLCanvasElement) {
 }
 
 fn draw_past_marks(pen: Pen, turn: Turn, seconds: F64) {
-  marks.draw_arrow(pen, turn.move, color: brush.team_color(turn.team))
+  if lookback.preview is some(preview) { marks.draw_changes(pen, preview) }
+  marks.draw_lettered(pen, past_moves(turn))
   if hand.pointed is some(cell) {
     marks.draw_cursor(pen, cell)
     marks.draw_race(pen, turn.before, cell, seconds)
   }
+}
+
+// A preview has its move and the reply. Otherwise it's the move that was played, and any better
+// one.
+fn past_moves(turn: Turn) -> List<Lettered> {
+  if lookback.choice is some(side) and lookback.chosen is some(chosen) {
+    mark = lettered(side, chosen.move, turn.team)
+    reply = chosen.reply else return [mark]
+    return [
+      mark,
+      Lettered { move: reply.move, letter: "R", color: brush.team_color(turn.team.other()) },
+    ]
+  }
+
+  played = lettered(:played, turn.move, turn.team)
+  match lookback.judged {
+    some(judged) if judged.missed() > 0 => [played, lettered(:best, judged.best.move, turn.team)]
+    else => [played]
+  }
+}
+
+fn lettered(side: Side, move: Move, team: Team) -> Lettered {
+  color: Text = if side == :best { marks.mint } else { brush.team_color(team) }
+  Lettered { move, letter: side.letter, color }
 }
 
 fn draw_marks(pen: Pen, seconds: F64) {

@@ -1,12 +1,13 @@
 // These read back the marks that are drawn over the pond.
 import test_tabs { BrowserTab, TestColor, css, wait }
 import ../helpers {
-  canvas, click_cells, first_pond, open_pond, open_sharp_pond, pixel_of, pixels_per_cell,
-  point_at_cell, resume_pond, text_of,
+  canvas, click_cells, first_pond, look_back_at, open_pond, open_sharp_pond, pixel_of,
+  pixels_per_cell, point_at_cell, resume_pond, text_of,
 }
 import ../reading { letter_on, number_on }
 import ../rules/game { paddling }
 import ../rules/grid
+import ../rules/judgment { the_game }
 import ../rules/pond { Move, scoop, swim }
 import ../rules/search
 
@@ -208,4 +209,53 @@ test "the better swim has its letter and its arrow on the pond, unless the sugge
   tab.click("Suggest scoops")
   wait(1s)
   expect tag_at(tab, 29) != mint and not has_arrow(tab, swim(29, 17), mint)
+}
+
+const gold_mark = "#ffcb47"
+const violet_mark = "#be8cff"
+
+test "looking back marks the played move and the best, and a chosen one's cells and reply" {
+  set_time_limit(120s)
+  tab = open_sharp_pond()
+  resume_pond(tab, the_game[..9])
+  look_back_at(tab, 8)
+  wait(1s)
+  expect letter_on(tab, 58) == "P" and has_arrow(tab, scoop(58, 43), gold_mark)
+  expect letter_on(tab, 86) == "B" and has_arrow(tab, swim(86, 88), mint)
+  expect not has_arrow(tab, swim(36, 35), violet_mark)
+
+  tab.click(css(".moves .best"))
+  wait(1s)
+  expect letter_on(tab, 36) == "R" and has_arrow(tab, swim(36, 35), violet_mark)
+  expect has_arrow(tab, swim(86, 88), mint) and not has_arrow(tab, scoop(58, 43), gold_mark)
+
+  // The marks and the beetles hide their own cells.
+  position = first_pond(the_game[..7])
+  (before, after) = (position.survey, position.after(swim(86, 88)).survey)
+  for cell in grid.cells.filter(cell => not before.pond.beetles.has(cell)) {
+    next_owner = after.owner(cell).map(team => team.name) else "neutral"
+    expected = if before.owner(cell) == after.owner(cell) { "no token" } else { next_owner }
+    expect (cell, token_on(tab, cell)) == (cell, expected)
+  }
+}
+
+test "a turn that missed nothing has just its own move marked" {
+  set_time_limit(120s)
+  tab = open_sharp_pond()
+  resume_pond(tab, [scoop(35, 22), swim(57, 58)])
+  look_back_at(tab, 2)
+  wait(1s)
+
+  // The scoop from 87 nets as much, and gains more.
+  expect letter_on(tab, 57) == "P" and grid.cells.all(cell => tag_at(tab, cell) != mint)
+  expect not has_arrow(tab, scoop(35, 22), violet_mark)
+}
+
+test "two moves from one cell each have a letter" {
+  set_time_limit(120s)
+  tab = open_sharp_pond()
+  resume_pond(tab, [swim(93, 79)])
+  look_back_at(tab, 1)
+  wait(1s)
+  expect (letter_on(tab, 93), letter_on(tab, 105)) == ("P", "B")
 }

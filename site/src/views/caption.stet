@@ -13,12 +13,18 @@ pub view Caption() {
 }
 
 fn news() -> Text {
-  if lookback.turn is some(turn) { return words.just_before(turn) }
+  if lookback.turn is some(turn) {
+    return lookback.chosen.map(chosen => words.answer(chosen, turn.team))
+      else words.just_before(turn)
+  }
+
   play.turns.last().map(turn => words.news(turn)) else "Violet opens, and Gold has the last word."
 }
 
 fn prompt() -> Text {
-  if play.past_turn is not none { return "Point at a cell to see the routes to it." }
+  if lookback.preview is some(turn) { return words.forecast(turn) }
+  if lookback.judged is some(judged) { return words.finding(judged) }
+  if play.past_turn is not none { return words.judging }
   if play.is_computers_turn { return "{play.settings.rival.title} is sizing up the mud…" }
   if (advice.preview else hand.preview) is some(turn) { return words.forecast(turn) }
   if hand.options.first() is some(option) { return words.where_to(option.move.kind) }

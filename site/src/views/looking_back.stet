@@ -1,15 +1,55 @@
 // What's shown in place of the game's own controls while a played turn is on show.
+import ../lookback { Side }
 import ../play
+import ../rules/judgment { Weighed }
+import ../rules/pond { Team }
+import ../words
 
 pub view Steps(number: Int) {
   <nav class="steps" aria-label="Looking back">
     <h2 aria-live="polite">"Looking back at turn {number}"</h2>
     <div class="row">
-      <button disabled={number == 1} on.click={play.look_at(number - 1)}>"Earlier"</button>
-      <button disabled={number == play.turns.size} on.click={play.look_at(number + 1)}>
+      <button disabled={number == 1} on.click={lookback.step_to(number - 1)}>"Earlier"</button>
+      <button disabled={number == play.turns.size} on.click={lookback.step_to(number + 1)}>
         "Later"
       </button>
       <button class="primary" on.click={play.stop_looking_back()}>"Back to the game"</button>
     </div>
   </nav>
+}
+
+// The move that was played, and the best move if that was better.
+pub view Comparison(number: Int) {
+  <section class="comparison">
+    <header><h2>"Turn {number}"</h2></header>
+    <div class="moves">
+      if lookback.judged is some(judged) {
+        <Candidate side={:played} team={judged.team} weighed={judged.played}/>
+        if judged.missed() > 0 {
+          <Candidate side={:best} team={judged.team} weighed={judged.best}/>
+        } else {
+          <p>"Nothing was better."</p>
+        }
+      } else {
+        <p>{words.judging}</p>
+      }
+    </div>
+  </section>
+}
+
+view Candidate(side: Side, team: Team, weighed: Weighed) {
+  <button
+    class="{side.name} {team.name}"
+    aria-pressed={lookback.choice == side}
+    on.click={lookback.toggle(side)}
+  >
+    <b>{side.letter}</b>
+    " "
+    <span>
+      "{side.title}: {weighed.move.kind.name} "
+      <small>"Gain {words.signed(weighed.gain)} · {words.best_reply(weighed)}"</small>
+    </span>
+    " "
+    <strong>"Net {words.signed(weighed.net())}"</strong>
+  </button>
 }
