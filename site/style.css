@@ -115,7 +115,7 @@ body { background: var(--night) }
 :is(.found, .moves) p {
   display: grid;
   place-content: center;
-  padding: 1rem;
+  padding-inline: 1rem;
   border: 1px dashed var(--border);
   border-radius: var(--radius);
   color: var(--muted-foreground);
@@ -153,7 +153,11 @@ body { background: var(--night) }
 }
 
 .verdict h2 { margin: 0; font: 700 clamp(1.05rem, 3vw, 1.9rem) var(--font-heading); color: var(--ice) }
-.best-scoop { display: grid; gap: 0.5rem }
+.best-scoop, .costliest { display: grid; gap: 0.5rem }
+.best-scoop { margin-top: 0.75rem }
+.best-scoop button { width: 100%; height: auto; padding-block: 0.4rem; white-space: normal; text-align: start; line-height: 1.25 }
+.costliest .moves { grid-template-rows: repeat(2, 2.5rem) }
+.costliest .moves strong { color: var(--team) }
 
 .steps {
   display: flex;

@@ -12,7 +12,7 @@ import ./views/help { Help }
 import ./views/legend { Legend }
 import ./views/looking_back { Comparison, Steps }
 import ./views/new_game { NewGame }
-import ./views/result { BestScoop, Verdict }
+import ./views/result { BestScoop, CostliestTurns, Verdict }
 import ./views/score { Score }
 import ./views/suggestions { Suggestions }
 
@@ -66,9 +66,13 @@ view Page() {
     </div>
     <aside class="notes">
       <div id="panel" tabindex="-1">
-        match play.past_turn {
-          some(number) => <Comparison number={number}/>
-          none => if play.current.is_frozen() { <BestScoop/> } else { <Suggestions/> }
+        if play.past_turn is some(number) {
+          <Comparison number={number}/>
+        } else if play.current.is_frozen() {
+          <CostliestTurns/>
+          <BestScoop/>
+        } else {
+          <Suggestions/>
         }
       </div>
       <Chart/>

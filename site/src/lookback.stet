@@ -50,11 +50,25 @@ pub fn toggle(side: Side) {
   @choice = if @choice == side { none } else { side }
 }
 
-// The game up to the end of the turn that's to be judged now.
-live next_to_judge: Saved? = if @judged is none {
-  play.past_turn.map(number => play.saved_after(number))
-} else {
-  none
+// The turns that have been judged, from the first up to one that hasn't.
+pub live judged_so_far: List<Judgment> = judged_in_a_row()
+
+fn judged_in_a_row() -> List<Judgment> {
+  var found = List<Judgment>()
+  while found.size < play.current.moves.size and judgment_of(found.size + 1) is some(next) {
+    found.push(next)
+  }
+
+  found
+}
+
+pub live is_all_judged = @judged_so_far.size == play.current.moves.size
+
+// The game up to the end of the turn that's to be judged now. The turn on show comes first.
+live next_to_judge: Saved? = match play.past_turn {
+  some(number) if @judged is none => play.saved_after(number)
+  _ if play.current.is_frozen() and not @is_all_judged => play.saved_after(@judged_so_far.size + 1)
+  else => none
 }
 
 task judge_turns {

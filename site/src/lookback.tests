@@ -214,3 +214,46 @@ test "a turn that's taken back and played differently is judged afresh" {
   expect moves_listed(tab)
     == ["P Played: swim Gain +8 · Best reply +8 Net 0", "Nothing was better."]
 }
+
+test "the freeze names each team's costliest turn, and pressing that or the best scoop looks back" {
+  set_time_limit(120s)
+  tab = open_game(24)
+  expect moves_listed(tab) == ["Gold: turn 8 missed 35", "Violet: turn 7 missed 22"]
+  expect text_of(tab, ".best-scoop p").starts_with("On turn 1, Violet")
+  for (target, turn, shown) in [
+    (".costliest .gold", 8, "43 | 71"),
+    (".costliest .violet", 7, "53 | 64"),
+    (".best-scoop button", 1, "59 | 59"),
+  ] {
+    tab.click(css(target))
+    expect (turn_on_show(tab), score(tab)) == (turn, shown)
+    tab.click("Back to the game")
+  }
+}
+
+test "at the freeze the turn on show is judged first, and no turn is named until all are judged" {
+  set_time_limit(120s)
+  tab = open_game(23)
+  expect tab.count(css(".costliest")) == 0
+  click_cells(tab, [31, 18])
+  look_back_at(tab, 20)
+  wait(15ms)
+  expect text_of(tab, ".prompt").starts_with("Gold missed 27.")
+  tab.press("escape")
+  expect moves_listed(tab) == ["Judging turn 1 of 24…"]
+  wait(1s)
+  expect moves_listed(tab) == ["Gold: turn 8 missed 35", "Violet: turn 7 missed 22"]
+}
+
+test "a team that always made the best move is told that it missed nothing" {
+  set_time_limit(120s)
+  var position = first_pond([])
+  while position.legal_moves().first() is some(move) {
+    is_gold = position.team_to_move() == :gold
+    position = position.after(if is_gold { judgment.judge(position, move).best.move } else { move })
+  }
+
+  tab = open_page()
+  resume_pond(tab, position.moves)
+  expect moves_listed(tab)[0] == "Gold missed nothing." and tab.count(css(".costliest button")) == 1
+}

@@ -145,3 +145,25 @@ pub fn judge(game: Game, move: Move) -> Judgment {
   while looking.moves_left() > 0 { looking.try_next() }
   looking.judgment_of(move)
 }
+
+// The place in the list of the team's turn that missed the most, or the earliest of those that did.
+pub fn costliest(turns: [Judgment], team: Team) -> Size? {
+  claim (result is none) == every turn in turns { turn.team != team or turn.missed() <= 0 }
+  claim if result is some(worst) {
+    worst < turns.size and turns[worst].team == team and every at, turn in turns {
+      if turn.team == team {
+        turn.missed() <= turns[worst].missed() - if at < worst { 1 } else { 0 }
+      }
+    }
+  }
+
+  var found: Size? = none, most = 0
+  for at, turn in turns {
+    if turn.team == team and turn.missed() > most {
+      found = at
+      most = turn.missed()
+    }
+  }
+
+  found
+}

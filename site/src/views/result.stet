@@ -1,5 +1,8 @@
 // What's shown once the pond has frozen.
+import ../lookback
 import ../play
+import ../rules/judgment
+import ../rules/pond { Team }
 import ../words
 
 pub view Verdict(on.again) {
@@ -9,12 +12,39 @@ pub view Verdict(on.again) {
   </div>
 }
 
+pub view CostliestTurns() {
+  <section class="costliest">
+    <h2>"The costliest turns"</h2>
+    <div class="moves">
+      if lookback.is_all_judged {
+        for team in Team.all { <CostliestTurn team={team}/> }
+      } else {
+        <p>"Judging turn {lookback.judged_so_far.size + 1} of {play.current.moves.size}…"</p>
+      }
+    </div>
+  </section>
+}
+
+view CostliestTurn(team: Team) {
+  if judgment.costliest(lookback.judged_so_far, team) is some(at) {
+    <button class={team.name} on.click={lookback.visit(at + 1)}>
+      <span>"{words.team_name(team)}: turn {at + 1}"</span>
+      " "
+      <strong>"missed {lookback.judged_so_far[at].missed()}"</strong>
+    </button>
+  } else {
+    <p>"{words.team_name(team)} missed nothing."</p>
+  }
+}
+
 pub view BestScoop() {
   <section class="best-scoop">
     <h2>"★ The scoop of the game"</h2>
     <p>
       if play.best_scoop is some((number, turn)) {
-        "On turn {number}, {words.news(turn)} That was worth {words.signed(turn.swing())}."
+        <button on.click={lookback.visit(number)}>
+          "On turn {number}, {words.news(turn)} That was worth {words.signed(turn.swing())}."
+        </button>
       } else {
         "No scoop gained anything this time."
       }
