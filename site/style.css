@@ -106,6 +106,7 @@ body { background: var(--night) }
 :is(.found, .moves) strong { margin-left: auto; color: var(--mint); font-size: 1.05rem }
 
 .moves { display: grid; grid-template-rows: repeat(2, 3.75rem); gap: 0.35rem }
+.play-on { width: 100%; margin-top: 0.6rem }
 .moves .played b { background: var(--team) }
 .moves .played strong { color: var(--team) }
 .moves [aria-pressed="true"] { box-shadow: inset 0 0 0 2px var(--cream) }

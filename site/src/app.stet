@@ -1,4 +1,5 @@
 // The page's frame, its buttons and its shortcuts.
+import widgets/dialog
 import widgets/shortcuts { Command }
 import widgets/toasts
 import ./hand
@@ -17,6 +18,8 @@ import ./views/score { Score }
 import ./views/suggestions { Suggestions }
 
 with Thinker = thinker.InWorker {}, Judge = judge.InWorker {}
+
+claim before play.play_on() { dialog.confirm returned true }
 
 type Action = let_go | undo | new_game | help
 
@@ -83,6 +86,7 @@ view Page() {
     if @shows_help {
       <Help on.close={@shows_help = false}><shortcuts.Sheet commands={commands}/></Help>
     }
+    <dialog.ConfirmDialog/>
     <toasts.ToastList/>
   </main>
 }

@@ -257,3 +257,94 @@ test "a team that always made the best move is told that it missed nothing" {
   resume_pond(tab, position.moves)
   expect moves_listed(tab)[0] == "Gold missed nothing." and tab.count(css(".costliest button")) == 1
 }
+
+const replacing = "This will replace the game that's under way."
+
+fn warns_of_replacing(tab: BrowserTab) -> Bool {
+  tab.click("New game")
+  is_warned = tab.is_visible(replacing)
+  tab.click("Cancel")
+  is_warned
+}
+
+test "playing on asks first, and then drops the turn and all later ones, in every tab" {
+  set_time_limit(120s)
+  (tab, other) = (open_game(24), open_page())
+  look_back_at(tab, 8)
+  expect not warns_of_replacing(tab)
+  for is_by_key in [false, true] {
+    tab.click("Play on from here")
+    expect tab.has_text(css("dialog"), "17 turns will go")
+    if is_by_key { tab.press("escape") } else { tab.click("Cancel") }
+    expect saved_moves(tab) == the_game and turn_on_show(tab) == 8
+  }
+
+  tab.click("Play on from here")
+  tab.click("Play on")
+  expect saved_moves(tab) == the_game[..7] and turn_on_show(tab) is none
+  for (seen, is_reloaded) in [(tab, false), (other, false), (tab, true)] {
+    if is_reloaded { seen.reload() }
+    expect turns_left(seen) == 17 and score(seen) == "43 | 71"
+    expect text_of(seen, ".prompt").starts_with("Your turn, Gold")
+  }
+
+  expect warns_of_replacing(tab)
+  click_cells(tab, [86, 88])
+  look_back_at(tab, 8)
+  wait(100ms)
+  expect moves_listed(tab)[1] == "Nothing was better."
+}
+
+test "a game with no moves isn't under way, and one that is gets replaced with no more questions" {
+  tab = open_game(0)
+  expect not warns_of_replacing(tab)
+  click_cells(tab, [35, 22])
+  expect warns_of_replacing(tab)
+  start_game(tab, "A friend", 12)
+  expect saved_moves(tab) == [] and tab.count(css("dialog")) == 0
+}
+
+test "against the computer, only Gold can play on, and the question counts a reply that comes" {
+  tab = open_page()
+  wait(2s)
+  opening = saved_moves(tab)
+  click_cells(tab, [57, 58])
+  look_back_at(tab, 1)
+  expect not tab.is_visible("Play on from here")
+  tab.click("Later")
+  tab.click("Play on from here")
+  expect tab.has_text(css("dialog"), "1 turn will go")
+  wait(2s)
+  expect saved_moves(tab).size == 3 and tab.has_text(css("dialog"), "2 turns will go")
+  tab.click("Play on")
+  wait(2s)
+  expect saved_moves(tab) == opening and turns_left(tab) == 23
+}
+
+test "a tab stays on its turn through another's Undo, and returns when that plays on from before" {
+  set_time_limit(120s)
+  (first, second) = (open_game(24), open_page())
+  look_back_at(first, 20)
+  second.click("Undo")
+  expect saved_moves(first).size == 23 and turn_on_show(first) == 20
+
+  // Its own question goes with the turn that it was about.
+  first.click("Play on from here")
+  look_back_at(second, 8)
+  second.click("Play on from here")
+  second.click("Play on")
+  expect turn_on_show(first) is none and turns_left(first) == 17 and first.count(css("dialog")) == 0
+  look_back_at(first, 2)
+  expect first.count(css("dialog")) == 0 and saved_moves(first) == the_game[..7]
+}
+
+test "a tab that's behind doesn't play on, but catches up" {
+  tab = open_game(9)
+  look_back_at(tab, 8)
+  tab.click("Play on from here")
+  later = Saved { settings: Setup { rival: :friend }, moves: the_game[..12] }
+  tab.store(:local, "game", json.encode(later), is_heard: false)
+  tab.click("Play on")
+  expect saved_moves(tab) == later.moves and tab.count(css(".chart rect")) == 12
+  expect turn_on_show(tab) == 8 and tab.count(css("dialog")) == 0
+}

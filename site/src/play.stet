@@ -2,7 +2,7 @@
 import storage
 import widgets/toasts
 import ./rules/game { Game }
-import ./rules/pond { Move }
+import ./rules/pond { Move, Team }
 import ./rules/ponds
 import ./rules/story
 import ./setup { Saved, Setup }
@@ -37,10 +37,13 @@ pub live is_computers_turn =
 pub live can_move = not @current.is_frozen() and not @is_computers_turn and @past_turn is none
 
 // Undo goes back to before a person's last move, and so takes the computer's reply with it.
-live persons_last_turn =
-  @turns.find_last_where(turn => turn.team == :gold or @settings.rival == :friend)
+live persons_last_turn = @turns.find_last_where(turn => is_person(turn.team))
 
 pub live can_undo = @persons_last_turn is not none and @past_turn is none
+
+pub live can_play_on = @past_turn is some(turn) and is_person(@turns[turn - 1].team)
+
+fn is_person(team: Team) -> Bool { team == :gold or @settings.rival == :friend }
 
 // The game as it would have been saved after this many turns.
 pub fn saved_after(count: Int) -> Saved {
@@ -65,6 +68,11 @@ pub fn make(move: Move) {
 
 pub fn undo() {
   if @can_undo and @persons_last_turn is some(kept) { go_on_to(saved_after(kept).resume()) }
+}
+
+// Drops the turn on show, and all later ones.
+pub fn play_on() {
+  if @can_play_on { go_on_to(@shown) }
 }
 
 // A tab that was asleep may have missed another's saves. What it worked out from the older game is

@@ -28,6 +28,12 @@ pub view Help(on.close, children: view()) {
       "A cell that you take from the other team counts twice, since they lose it too."
     </p>
     <p>
+      <strong>"Look back. "</strong>
+      "Press a played turn on the chart to see whether a better move was there. "
+      "A move's gain is what it adds to your lead, and its net is that less what the best reply gains. "
+      "The best move has the highest net, and a turn missed the difference between that and its own."
+    </p>
+    <p>
       "With a keyboard, Tab to the pond, move with the arrow keys, and pick with Enter or Space. "
       "On the chart, the left and right arrows go through the turns, and Enter looks back at one."
     </p>

@@ -1,4 +1,5 @@
 // What's shown in place of the game's own controls while a played turn is on show.
+import widgets/dialog
 import ../lookback { Side }
 import ../play
 import ../rules/judgment { Weighed }
@@ -34,7 +35,31 @@ pub view Comparison(number: Int) {
         <p>{words.judging}</p>
       }
     </div>
+    if play.can_play_on { <PlayOn number={number}/> }
   </section>
+}
+
+view PlayOn(number: Int) {
+  var is_asking = false
+  live going = play.current.moves.size - number + 1
+
+  // The computer or another tab may move while the question is open, and then it's asked afresh.
+  task ask {
+    run while @is_asking
+    restart on @going
+
+    is_sure = await dialog.confirm(
+      "Play on from turn {number}?",
+      detail: "{@going.with_noun("turn", "turns")} will go, and Undo can't bring any back.",
+      accept: "Play on",
+      is_destructive: true,
+    )
+
+    @is_asking = false
+    if is_sure { play.play_on() }
+  }
+
+  <button class="play-on" on.click={@is_asking = true}>"Play on from here"</button>
 }
 
 view Candidate(side: Side, team: Team, weighed: Weighed) {

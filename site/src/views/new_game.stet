@@ -39,6 +39,9 @@ pub view NewGame(on.close) {
           "Choose from 1 to {ponds.last_number}. You're in pond {play.settings.pond} now."
         </small>
       </label>
+      if not play.current.moves.is_empty() and not play.current.is_frozen() {
+        <p class="alert warning">"This will replace the game that's under way."</p>
+      }
       <footer>
         <button type="button" on.click={on.close()}>"Cancel"</button>
         <button class="primary" disabled={@pond is none}>"Dive in"</button>
