@@ -184,6 +184,10 @@ body { background: var(--night) }
 .chart .column { fill: transparent; cursor: pointer }
 .chart .column:hover { fill: #ffffff18 }
 .chart .column.on-show { fill: #9ff0d450 }
+.chart text { fill: var(--team, var(--muted-foreground)); font-size: 10px; dominant-baseline: central }
+.scale path { stroke: #4d686566; pointer-events: none }
+.scale text { text-anchor: end }
+.numbers text { text-anchor: middle }
 .chart p { color: var(--muted-foreground); font-size: 0.8rem }
 .chart .reading { stroke: white; stroke-width: 2 }
 .chart h2 { white-space: nowrap }

@@ -1,10 +1,11 @@
 import json
-import test_tabs { BrowserTab, css, wait }
+import test_tabs { BoundingBox, BrowserTab, css, wait }
 import ./helpers {
   canvas, click_cells, color_of, expect_shows, first_pond, open_page, open_pond, point_at_cell,
   resume_pond, text_of, turns_left,
 }
 import ./rules/game { paddling }
+import ./rules/judgment { the_game }
 import ./rules/pond { scoop, swim }
 import ./rules/ponds
 import ./rules/territory { Survey }
@@ -176,5 +177,28 @@ test "nothing lies over the pond, in any window, before or after the freeze" {
     pond = tab.bounding_box(canvas)
     others = tab.bounding_boxes(css(".stage > :not(#pond), .masthead, .notes"))
     expect (width, others.filter(box => box.overlaps(pond))) == (width, [])
+  }
+}
+
+fn middle_of(box: BoundingBox) -> (F64, F64) { (box.x + box.width / 2.0, box.y + box.height / 2.0) }
+
+test "the chart's numbers stand under their turns, and its scale measures the bars" {
+  tab = open_page()
+  resume_pond(tab, the_game[..12])
+  leads = List.filled_by(12, at => first_pond(the_game[..at + 1]).survey.lead(:gold))
+  expect leads.min() == -49 and text_of(tab, ".scale text") == "+50 | +50 | 0"
+
+  bars = tab.bounding_boxes(css(".chart rect"))
+  for number in [1, 4, 8, 12] {
+    label = tab.bounding_box(css(".numbers text", text: "{number}"))
+    expect (middle_of(label).0 - middle_of(bars[number - 1]).0).abs() < 1.0
+  }
+
+  [top, bottom, zero] = tab.bounding_boxes(css(".scale text")).map(box => middle_of(box).1)
+    else panic("the scale has three labels")
+  expect (top + bottom - 2.0 * zero).abs() < 1.0
+  for at, bar in bars {
+    end = if leads[at] > 0 { bar.y } else { bar.y + bar.height }
+    expect (end - zero - (top - zero) * F64(leads[at]) / 50.0).abs() < 1.0
   }
 }

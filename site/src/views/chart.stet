@@ -3,16 +3,22 @@ import widgets/list_keys
 import ../lookback
 import ../play
 import ../rules/game { turn_count }
+import ../rules/pond { Team }
 import ../words
 
 const turn_width = 12
 const half_height = 44.0
 
+// The scale is to the left of the bars, and the turns' numbers are below them.
+const scale_width = 24
+const full_width = scale_width + turn_count * turn_width + 2
+const numbered_turns = [1, 4, 8, 12, 16, 20, 24]
+
 pub view Chart() {
   live leads = play.turns.map(turn => turn.after.lead(:gold))
 
-  // A lead of a few cells shouldn't look like a rout.
-  live tallest = max(20, @leads.map(lead => lead.abs()).max() else 0)
+  // A lead of a few cells shouldn't look like a rout, and the scale ends on a round number.
+  live tallest = max(20, @leads.map(lead => lead.abs()).max() else 0).ceil_div(10) * 10
 
   // The turn that the keys are reading. Undo may have taken it back since they chose it.
   var chosen: Size? = none
@@ -35,7 +41,8 @@ pub view Chart() {
 
   // A bar can be too short to press, so its whole column takes the press.
   fn use_click(event: PointerEvent) {
-    turn = (event.x / event.width * F64(turn_count)).floor().to_int() else return
+    x = event.x / event.width * F64(full_width) - F64(scale_width)
+    turn = (x / F64(turn_width)).floor().to_int() else return
     if 0 <= turn < @leads.size { press(turn) }
   }
 
@@ -61,7 +68,7 @@ pub view Chart() {
     </header>
     <div class="plot" role="presentation" on.click={use_click(event)}>
       <svg
-        viewBox="0 {-half_height} {turn_count * turn_width} {2.0 * half_height}"
+        viewBox="{-scale_width} {-half_height - 6.0} {full_width} {2.0 * half_height + 20.0}"
         role="application"
         tabindex="0"
         aria-label={words.standing(play.current.survey.lead(:gold))}
@@ -77,6 +84,18 @@ pub view Chart() {
             d="M {turn * turn_width} {-half_height} h {turn_width} V {half_height} h {-turn_width} z"
           />
         }
+        <g class="scale">
+          for (team, y) in [(Team.gold, -half_height), (Team.violet, half_height)] key team {
+            <path d="M 0 {y} h {turn_count * turn_width}"/>
+            <text class={team.name} x="-3" y={y}>"+{@tallest}"</text>
+          }
+          <text x="-3" y="0">"0"</text>
+        </g>
+        <g class="numbers">
+          for number in numbered_turns {
+            <text x={number * turn_width - turn_width / 2} y={half_height + 9.0}>"{number}"</text>
+          }
+        </g>
         for turn in 0..turn_count {
           <line
             x1={turn * turn_width + 1}
