@@ -2,6 +2,7 @@
 import storage
 import widgets/toasts
 import ./rules/game { Game }
+import ./rules/grid
 import ./rules/pond { Move, Team }
 import ./rules/ponds
 import ./rules/story
@@ -26,6 +27,9 @@ pub var past_turn: Int? = none
 
 // The position that the page shows. Looking back, it's the one just before that turn's move.
 pub live shown = if @past_turn is some(turn) { saved_after(turn - 1).resume() } else { @current }
+
+// No turn follows the freeze, so nothing is settling then.
+pub live settling = grid.cells.filter(cell => @shown.is_settling(cell) and not @shown.is_frozen())
 
 pub live turns = story.turns(ponds.numbered(@settings.pond), @current.moves)
 

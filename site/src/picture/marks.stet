@@ -12,6 +12,7 @@ import ./layout { Point, center_of }
 const ink = "#0b1514"
 pub const mint = "#9ff0d4"
 const paper = "#f6fbf4"
+const silt = "#ffe2c0"
 
 pub fn draw_cursor(pen: Pen, cell: Cell) {
   pen.begin_path()
@@ -20,6 +21,16 @@ pub fn draw_cursor(pen: Pen, cell: Cell) {
 }
 
 pub fn draw_held(pen: Pen, cell: Cell) { brush.ring(pen, center_of(cell), 0.47, paper, 0.06) }
+
+pub fn draw_settling(pen: Pen, cell: Cell) {
+  pen.save()
+  pen.set_line_dash([0.1, 0.145])
+  pen.begin_path()
+  brush.trace_cell(pen, cell, size: 0.85)
+  brush.stroke(pen, ink, 0.1)
+  brush.stroke(pen, silt, 0.055)
+  pen.restore()
+}
 
 // A place where the move could end, with what it would add to the lead.
 pub fn draw_option(pen: Pen, option: Rated) {

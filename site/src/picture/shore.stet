@@ -46,7 +46,7 @@ fn draw_meadow(pen: Pen, edit rng: Rng) {
 
 fn draw_water(pen: Pen) {
   for (inland, color) in [
-    (0.5, "#2f3a2688"), (0.3, "#403d2b"), (0.12, "#2b2d22"), (0.0, "#143a3c"), (-0.14, "#12404a"),
+    (0.5, "#2f3a2688"), (0.3, "#403d2b"), (0.12, "#2b2d22"), (0.0, "#10292a"), (-0.14, "#0a2126"),
   ] {
     pen.begin_path()
     trace_waterline(pen, inland)
@@ -55,6 +55,9 @@ fn draw_water(pen: Pen) {
 
   pen.begin_path()
   for cell in grid.cells { brush.trace_cell(pen, cell) }
+
+  // The fill covers all of this but a rim, which parts the outer cells from the water beyond them.
+  brush.stroke(pen, "#7fb4c2", 0.09)
   brush.fill(pen, "#175468")
   brush.stroke(pen, "#d8f4ff26", 0.02)
 }

@@ -73,6 +73,7 @@ fn animate(canvas: HTMLCanvasElement) {
     last_turn_shown = play.past_turn
     seconds = if is_still { 0.0 } else { now / 1000.0 }
     easel.draw(motion, seconds)
+    for cell in play.settling { marks.draw_settling(easel.pen, cell) }
     match lookback.turn {
       some(turn) => draw_past_marks(easel.pen, turn, seconds)
       none => draw_marks(easel.pen, seconds)

@@ -259,3 +259,46 @@ test "two moves from one cell each have a letter" {
   wait(1s)
   expect (letter_on(tab, 93), letter_on(tab, 105)) == ("P", "B")
 }
+
+// The cells that have a dashed outline. It's looked for along the side that faces right.
+fn settling_shown(tab: BrowserTab, among: [Cell]) -> List<Cell> {
+  scale = pixels_per_cell(tab)
+  among.filter(cell => {
+    (x, y) = pixel_of(tab, cell)
+    List
+      .filled_by(6, step => y + scale * 0.05 * F64(step - 3))
+      .any(down => hex(tab.color_at(canvas, x + 0.425 * scale, down)) == "#ffe2c0")
+  })
+}
+
+test "a scoop's two cells are marked while they settle, in the game and looking back" {
+  set_time_limit(120s)
+  tab = open_sharp_pond()
+  click_cells(tab, [35, 22])
+  wait(1s)
+  expect settling_shown(tab, grid.cells) == [22, 35]
+  expect text_of(tab, ".race").ends_with("Its mud is settling.")
+
+  stirred: List<Cell> = [18, 22, 31, 35, 73, 87, 93, 105]
+  click_cells(tab, [87, 73, 93, 105])
+  wait(1s)
+  expect settling_shown(tab, stirred) == []
+  look_back_at(tab, 3)
+  wait(1s)
+  expect settling_shown(tab, stirred) == [73, 87]
+  resume_pond(tab, the_game)
+  expect settling_shown(tab, stirred) == []
+}
+
+test "a neutral cell at the edge is lighter than the water outside, and a rim runs between them" {
+  tab = open_sharp_pond()
+  resume_pond(tab, the_game[..11])
+  expect first_pond(the_game[..11]).survey.owner(0) is none
+
+  // Cell 0 is at the left end of the top row.
+  ((x, y), scale) = (pixel_of(tab, 0), pixels_per_cell(tab))
+  [inside, rim, outside] = [0.3, 0.525, 0.7].map(
+    left => tab.color_at(canvas, x - left * scale, y).g
+  ) else panic("there are three samples")
+  expect rim > inside + 50 and inside > outside + 40
+}

@@ -21,7 +21,8 @@ pub view Help(on.close, children: view()) {
       <strong>"Scoop. "</strong>
       "Pick a cell that you own, and then a cell next door to pile one scoop of its mud on. "
       "The first gets quicker and the second slower, for both teams. "
-      "You can't dig or pile where there's a beetle, or where mud was moved in the turn before."
+      "You can't dig or pile where there's a beetle, or where mud was moved in the turn before. "
+      "That mud is settling, and has a dashed outline."
     </p>
     <p>
       "The number on a move is what it adds to your lead. "

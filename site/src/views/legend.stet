@@ -18,6 +18,7 @@ pub view Legend() {
     <p class="race" aria-live="polite">
       if hand.inspected is some(cell) {
         {words.race(play.shown.survey, cell)}
+        if play.settling.has(cell) { " Its mud is settling." }
       } else {
         "Point at any cell to see both teams' quickest routes to it."
       }
