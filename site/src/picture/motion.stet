@@ -50,6 +50,8 @@ pub fn Motion.advance(edit self, game: Game, seconds: F64) {
   for index, cell in game.survey.pond.beetles { @swimmers[index].swim_to(center_of(cell), seconds) }
 }
 
+pub fn Motion.clear_ice(edit self) { @frost = 0.0 }
+
 fn Motion.advance_cell(edit self, survey: Survey, cell: Cell, seconds: F64) {
   is_awaiting_mud = @splash?.to == cell and @age < landing_seconds
   if not is_awaiting_mud {

@@ -69,6 +69,7 @@ fn animate(canvas: HTMLCanvasElement) {
     // So is a jump to another turn, or its marks would lie over a pond that the game never had.
     is_at_once = is_still or play.past_turn != last_turn_shown
     motion.advance(play.shown, if is_at_once { 60.0 } else { (now - last_frame) / 1000.0 })
+    if play.past_turn is not none { motion.clear_ice() }
     last_frame = now
     last_turn_shown = play.past_turn
     seconds = if is_still { 0.0 } else { now / 1000.0 }

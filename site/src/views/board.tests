@@ -302,3 +302,22 @@ test "a neutral cell at the edge is lighter than the water outside, and a rim ru
   ) else panic("there are three samples")
   expect rim > inside + 50 and inside > outside + 40
 }
+
+test "a turn that's looked back at has no ice, even along the shore" {
+  set_time_limit(120s)
+  tab = open_pond()
+  resume_pond(tab, the_game)
+  expect is_shore_icy(tab)
+  look_back_at(tab, each(8, 24))
+  wait(500ms)
+  expect not is_shore_icy(tab)
+  tab.press("escape")
+  wait(500ms)
+  expect is_shore_icy(tab)
+}
+
+// This looks just inside the waterline, at the pond's right end.
+fn is_shore_icy(tab: BrowserTab) -> Bool {
+  (x, y) = pixel_of(tab, 68)
+  tab.color_at(canvas, x + pixels_per_cell(tab), y).b > 100
+}
