@@ -178,13 +178,14 @@ body { background: var(--night) }
 @media (prefers-reduced-motion: no-preference) { .verdict { animation: surface 0.8s backwards } }
 
 .plot { max-width: 26rem; margin-top: 0.5rem }
-.chart svg { display: block; width: 100% }
+.chart svg { display: block; width: 100%; margin-bottom: 0.3rem; outline-offset: 2px }
+.chart svg:not(:focus-visible) { outline: none }
 .chart line { stroke: #4d6865; pointer-events: none }
 .chart rect { fill: var(--team); cursor: pointer }
 .chart .column { fill: transparent; cursor: pointer }
 .chart .column:hover { fill: #ffffff18 }
 .chart .column.on-show { fill: #9ff0d450 }
-.chart text { fill: var(--team, var(--muted-foreground)); font-size: 10px; dominant-baseline: central }
+.chart text { fill: var(--team, var(--muted-foreground)); font-size: 11px; dominant-baseline: central }
 .scale path { stroke: #4d686566; pointer-events: none }
 .scale text { text-anchor: end }
 .numbers text { text-anchor: middle }
@@ -196,7 +197,25 @@ body { background: var(--night) }
 .help h2 { outline: none }
 .help strong { color: var(--mint) }
 
-@media (max-width: 56rem) {
+/* A short window, such as a phone on its side, keeps the notes beside the pond. */
+@media (max-height: 32rem) and (width > 36rem) {
+  .game { grid-template-columns: minmax(0, 1fr) 19rem; min-height: 0 }
+  .masthead { padding: 0.5rem 0.75rem 0 }
+  .masthead h1 { margin: 0; font-size: 1.15rem }
+  .masthead p, .news { font-size: 0.75rem }
+  .notes { padding: 0.5rem 0.75rem 0 }
+  .controls { position: static }
+  .tally { padding: 0.2rem 0.75rem }
+  .tally strong { font-size: 1.6rem }
+  .countdown { display: flex; align-items: baseline; gap: 0.6rem }
+  .caption { height: 3.25rem }
+  .prompt { font-size: 0.875rem }
+  .steps { padding-block: 0.2rem }
+  .steps h2 { font-size: 1rem }
+  .verdict { margin-block: 0.2rem; padding-block: 0.2rem }
+}
+
+@media (max-width: 56rem) and (height > 32rem), (max-width: 36rem) {
   .game { grid-template: "masthead" "stage" "notes" 1fr / minmax(0, 1fr); height: auto; min-height: 100dvh }
   .notes { padding: 0 1rem 1.5rem }
   .controls { position: static; order: -1; margin: 0 }
@@ -207,9 +226,28 @@ body { background: var(--night) }
   #pond { flex: none; height: min(66vw, 85svh); touch-action: pan-y pinch-zoom }
 }
 
-/* The canvas is taller than it's wide here, so the picture stands the pond on end. */
 @media (max-width: 36rem) {
-  #pond { height: 150vw }
+  /* The title and the stage share the first screen, and the notes hang below it. */
+  .game {
+    grid-template-rows: auto minmax(min-content, 1fr) 0;
+    height: min(100svh, 150vw + 12rem);
+    min-height: 0;
+  }
+
+  .notes { align-self: start; background: var(--panel) }
+
+  /* The canvas is taller than it's wide here, so the picture stands the pond on end. */
+  #pond { flex: 1 1 0; height: auto; min-height: 101vw }
+
+  /* Looking back, the title makes way for the two moves, so that a preview can be seen. */
+  .looking-back { height: min(100svh - 6.25rem, 150vw + 12rem) }
+  .looking-back .masthead, .comparison header { display: none }
+  .looking-back #panel { order: -2; min-height: 0 }
+  .comparison .moves { grid-template-rows: repeat(2, 2.75rem) }
+
+  .caption { height: 3.75rem }
+  .steps { padding-block: 0.3rem }
+  .steps h2 { width: 100%; font-size: 1rem; text-align: center }
   .tally { gap: 0.25rem; padding: 0.4rem 0.6rem }
   .tally strong { font-size: 1.7rem }
   .tally span { padding: 0.1rem 0.45rem; font-size: 0.75rem }

@@ -53,7 +53,11 @@ fn use_shortcut(event: KeyEvent) {
 }
 
 view Page() {
-  <main class="game dark" on.keydown={use_shortcut(event)}>
+  <main
+    class="game dark"
+    class.looking-back={play.past_turn is not none}
+    on.keydown={use_shortcut(event)}
+  >
     <header class="masthead">
       <h1>"Beetles Raise the Banks"</h1>
       <p>

@@ -1,8 +1,8 @@
 import json
 import test_tabs { BoundingBox, BrowserTab, css, wait }
 import ./helpers {
-  canvas, click_cells, color_of, expect_shows, first_pond, open_page, open_pond, point_at_cell,
-  resume_pond, text_of, turns_left,
+  canvas, click_cells, color_of, expect_shows, first_pond, open_page, open_pond, pixels_per_cell,
+  point_at_cell, resume_pond, text_of, turns_left,
 }
 import ./rules/game { paddling }
 import ./rules/judgment { the_game }
@@ -201,4 +201,49 @@ test "the chart's numbers stand under their turns, and its scale measures the ba
     end = if leads[at] > 0 { bar.y } else { bar.y + bar.height }
     expect (end - zero - (top - zero) * F64(leads[at]) / 50.0).abs() < 1.0
   }
+}
+
+// Nothing here scrolls, so this is what a person would see.
+fn expect_in_sight(tab: BrowserTab, selectors: [Str], width: Int, height: Int) {
+  for selector in selectors {
+    boxes = tab.bounding_boxes(css(selector))
+    is_inside = boxes.all(
+      box => box.x >= 0.0
+        and box.x + box.width <= F64(width) + 0.5
+        and box.y >= -0.5
+        and box.y + box.height <= F64(height) + 0.5
+    )
+    expect (selector, boxes.is_empty(), is_inside) == (selector, false, true)
+  }
+
+  // The pond is big enough to play on, and lies the same way as the window.
+  pond = tab.bounding_box(canvas)
+  expect pixels_per_cell(tab) > 22.0 and (pond.height > pond.width) == (height > width)
+  expect not tab.overflows_horizontally(css("html"))
+}
+
+test "on a phone, either way up, the score, the pond, the prompt and the steps need no scrolling" {
+  set_time_limit(120s)
+  (width, height) = each((844, 390), (390, 700))
+  tab = open_page()
+  tab.resize(width, height)
+  for turns in [1, 24] {
+    resume_pond(tab, the_game[..turns])
+    expect_in_sight(tab, [".score", "#pond", ".prompt"], width, height)
+  }
+
+  // The chart has to be scrolled to, and pressing it brings the pond back.
+  tab.tap(css(".chart rect:nth-of-type(8)"))
+  wait(1s)
+  looking_back: List<Str> = [".score", "#pond", ".prompt", ".steps button", ".moves button"]
+  expect_in_sight(tab, looking_back, width, height)
+  tab.tap(css(".moves .best"))
+  expect_in_sight(tab, looking_back, width, height)
+  tab.tap("Back to the game")
+  expect_in_sight(tab, [".score", "#pond", ".prompt"], width, height)
+
+  tab.hover(css(".race"))
+  tab.tap(css(".best-scoop button"))
+  wait(1s)
+  expect_in_sight(tab, looking_back, width, height)
 }
