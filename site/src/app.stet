@@ -23,16 +23,19 @@ claim before play.play_on() { dialog.confirm returned true }
 
 type Action = let_go | undo | new_game | help
 
-const commands = [
-  Command {
-    id: Action.let_go,
-    label: "Put back what you picked, or stop looking back",
-    keys: "escape",
-  },
-  Command { id: Action.undo, label: "Undo your last move", keys: "u" },
-  Command { id: Action.new_game, label: "Set up a new game", keys: "n" },
-  Command { id: Action.help, label: "Show these rules", keys: "?" },
-]
+// As a constant, this would stop the prover from proving the claim above.
+fn commands() -> List<Command<Action>> {
+  [
+    Command {
+      id: Action.let_go,
+      label: "Put back what you picked, or stop looking back",
+      keys: "escape",
+    },
+    Command { id: Action.undo, label: "Undo your last move", keys: "u" },
+    Command { id: Action.new_game, label: "Set up a new game", keys: "n" },
+    Command { id: Action.help, label: "Show these rules", keys: "?" },
+  ]
+}
 
 var listener = shortcuts.Listener()
 var is_setting_up = false
@@ -49,7 +52,7 @@ fn run(chosen: Action) {
 
 // A key that's held counts once, since Undo can't be undone.
 fn use_shortcut(event: KeyEvent) {
-  if @listener.press(event, commands) is some(chosen) and not event.repeat { run(chosen) }
+  if @listener.press(event, commands()) is some(chosen) and not event.repeat { run(chosen) }
 }
 
 view Page() {
@@ -88,7 +91,7 @@ view Page() {
     </aside>
     if @is_setting_up { <NewGame on.close={@is_setting_up = false}/> }
     if @shows_help {
-      <Help on.close={@shows_help = false}><shortcuts.Sheet commands={commands}/></Help>
+      <Help on.close={@shows_help = false}><shortcuts.Sheet commands={commands()}/></Help>
     }
     <dialog.ConfirmDialog/>
     <toasts.ToastList/>

@@ -105,7 +105,7 @@ test "wherever the focus is, a key that's held does to the game just what one pr
   set_time_limit(120s)
   tab = open_page()
   place = each("#pond", ".found button:first-of-type", ".controls button:first-of-type")
-  for key in commands.map(command => command.keys) + ["enter", "space"] {
+  for key in commands().map(command => command.keys) + ["enter", "space"] {
     var games = List<Text?>()
     for is_held in [false, true] {
       tab.store(:local, "game", json.encode(paddled), is_heard: false)

@@ -64,7 +64,15 @@ pub type Search {
   // The best replies to the moves that were weighed in full.
   threats: List<Move>,
 }
-  claim identical(@ranked, search.ranked_moves(@game)) and @tried <= @ranked.size
+  claim every rated in @ranked {
+    @game.allows(rated.move) and rated.swing == true_swing(@game, rated.move)
+  }
+  claim every move: Move {
+    if @game.allows(move) {
+      any rated in @ranked { rated.move == move }
+    }
+  }
+  claim @tried <= @ranked.size
   claim is_true(@game, @best)
   claim every at in 0..@tried { is_no_better(@game, @ranked[at].move, @best) }
 
@@ -159,6 +167,13 @@ pub fn costliest(turns: [Judgment], team: Team) -> Size? {
 
   var found: Size? = none, most = 0
   for at, turn in turns {
+    invariant most == if found is some(worst) { turns[worst].missed() } else { 0 }
+    invariant every seen in 0..at {
+      if turns[seen].team == team {
+        turns[seen].missed() <= most - if found is some(worst) and seen < worst { 1 } else { 0 }
+      }
+    }
+
     if turn.team == team and turn.missed() > most {
       found = at
       most = turn.missed()
