@@ -199,7 +199,7 @@ body { background: var(--night) }
 
 /* A short window, such as a phone on its side, keeps the notes beside the pond. */
 @media (max-height: 32rem) and (width > 36rem) {
-  .game { grid-template-columns: minmax(0, 1fr) 19rem; min-height: 0 }
+  .game { grid-template-columns: minmax(0, 1fr) clamp(19rem, 40vw, 21rem); min-height: 0 }
   .masthead { padding: 0.5rem 0.75rem 0 }
   .masthead h1 { margin: 0; font-size: 1.15rem }
   .masthead p, .news { font-size: 0.75rem }
@@ -245,7 +245,6 @@ body { background: var(--night) }
   .looking-back #panel { order: -2; min-height: 0 }
   .comparison .moves { grid-template-rows: repeat(2, 2.75rem) }
 
-  .caption { height: 3.75rem }
   .steps { padding-block: 0.3rem }
   .steps h2 { width: 100%; font-size: 1rem; text-align: center }
   .tally { gap: 0.25rem; padding: 0.4rem 0.6rem }
