@@ -193,6 +193,7 @@ body { background: var(--night) }
 .chart .reading { stroke: white; stroke-width: 2 }
 .chart h2 { white-space: nowrap }
 
+.game .help { width: 38rem; max-width: calc(100vw - 2rem) }
 .game .help p { margin-block: 0.7rem }
 .help h2 { outline: none }
 .help strong { color: var(--mint) }
