@@ -9,6 +9,10 @@ It's written in Stet, whose pages are experimental, and has only been tried in C
     stet test           # runs the tests
     stet release        # writes the site to site/dist
 
+## An open question for the owner
+
+**Should a swim be suggested when no scoop gains anything?** The better swim is one that beats suggestion A, as it always was. So with no A, the page still only says "Try a swim."
+
 ## Playing
 
 You're Gold. Violet is one of three computer rivals, or a friend at the same screen. There are 9,999 numbered ponds.
@@ -34,13 +38,13 @@ The game is saved in the browser, and tabs share it.
 
 A move's *gain* is what it adds to its team's lead. Its *net* is its gain less the most that any legal reply gains, and turn 24 has no reply. A turn's *best move* has the highest net. Ties go to the larger gain, and then always the same way. A turn *missed* the best net less its own.
 
-- Press a played turn on the chart, or use Enter or Space there, to see the pond and the score just before that move. Earlier and Later step through the played turns. "Back to the game", Escape or a reload returns.
+- Press a played turn on the chart, or use Enter or Space there, to see the pond and the score just before that move, with no ice, not even the rim that grows during a game. Earlier and Later step through the played turns. "Back to the game", Escape or a reload returns.
 - The move that was played is marked P. If the turn missed anything, the best move is marked B. Press either in the list to preview it, with its best reply marked R, and press it again to see both. The best move is shown only for turns already played.
 - Pointing at a cell shows that position's routes. There are no suggestions, moves or Undo.
 - The computer still moves, and the view stays put. It returns to the game if a new game or another tab changes the pond, the rival, or any move up to and including that turn's.
 - Judging never holds up the page or the computer. The turn on show is judged first, and until then the page says so.
 - At the freeze, the page names each team's costliest turn, which missed the most (the earliest if equal), or says that it missed nothing. Pressing that, or the scoop of the game, looks back there.
-- "Play on from here" is offered on a person's turns. It asks first, saying how many turns will go, and then drops that turn and all later ones. It treats other tabs as Undo does. Nothing else about looking back changes the game or its save.
+- "Play on from here" is offered on a person's turns. It asks first, saying how many turns will go, and then drops that turn and all later ones. If that number changes while it's asking, it asks afresh. It treats other tabs as Undo does. Nothing else about looking back changes the game or its save.
 
 ## The rules that it keeps
 
@@ -55,21 +59,25 @@ These hold for every pond and every move. The claims are in site/src/rules, and 
 - **No beetle can be buried.** No move changes the mud in a beetle's cell, and two beetles never share one. However the mud lies, a beetle has somewhere to swim, unless other beetles fill every cell around it (pond.stet).
 - **A team always has a move until the freeze,** even in a corner. The computer always finds one, and its search ends and never panics (crowding.stet, game.stet, opponent.stet).
 - **The opponent measures a move by the cells that actually change hands.** Each rating equals the change in its lead when the move is really made. Every rival plays one of its dozen best legal moves. No legal move gains more than the Digger's, and none of the dozen does better against the best reply than the Schemer's (search.stet, opponent.stet).
-- **The suggestions are the best scoops there are.** Each is legal and gains what it says, the best comes first, and no two share a cell. A scoop that gains something is left out only if it shares a cell with one that's as good, or the list is full of ones that are. The figure for the best swim is the most that any swim gains. Both searches end, and never panic (search.stet).
+- **The suggestions are the best scoops there are.** Each is legal and gains what it says, the best comes first, and no two share a cell. A scoop that gains something is left out only if it shares a cell with one that's as good, or the list is full of ones that are. The best swim is legal and gains what it says, and no swim gains more. Both searches end, and never panic (search.stet). Whether that swim is listed is only tested.
+- **A move's gain, best reply and net are what really playing them gives.** The reply is legal, no legal reply gains more, and only turn 24 has none (judgment.stet).
+- **No legal move has a higher net than the one that's called best,** and none with the same net gains more. Whatever the reply, the best move keeps its net, and no turn missed less than nothing. That holds whether the search runs all at once or a piece at a time. Run all at once, as in the worker, it ends and never panics (judgment.stet).
+- **A team's costliest turn is its own, and the earliest of those that missed the most.** It has none exactly when it missed nothing (judgment.stet). Giving that function the right 24 turns is only tested.
+- **"Play on from here" drops turns only after a yes in a dialog** (app.stet). Which turns go, and the number that the dialog gives, are only tested.
 - **Nobody moves the other team's beetles. The game ends after 24 turns, and is won just by the team with more cells** (game.stet).
-- **Playing a list of moves again gives just the game that they made.** That always ends, and never panics. The list is refused exactly when a move is illegal in its turn, and a save that's well formed is refused just when its list is. The first few moves of a legal game, which are what Undo plays, are never refused (game.stet, setup.stet).
+- **Playing a list of moves again gives just the game that they made.** That always ends, and never panics. The list is refused exactly when a move is illegal in its turn, and a save that's well formed is refused just when its list is. The first few moves of a legal game, which are what Undo and looking back play, are never refused (game.stet, setup.stet).
 - **The turns that the chart is drawn from are the game's own,** and no scoop gained more than the scoop of the game (story.stet).
 
 ### Where the proofs stop
 
 - They take as given where each cell lies, and the four costs of 1, 3, 9 and 18 seconds. They prove only that more mud is slower.
 - They take a numbered pond as it comes, and rely on Stet's own libraries.
-- They end at the functions that the page calls. None is about a handler, the browser's storage or what's drawn.
+- They end at the functions that the page calls. Apart from the one about "Play on from here", none is about a handler, the browser's storage or what's drawn.
 
 ### Checked as it runs
 
 - A move is checked again as it's made, so a slip in the page can't make an illegal one. A person's would be ignored, and the computer's would panic.
-- Resuming a game, which Undo does too, keeps every move that it's given. If a slip gave it an illegal one, it would panic and leave the save alone.
+- Resuming a game, which Undo and looking back do too, keeps every move that it's given. If a slip gave it an illegal one, it would panic and leave the save alone.
 
 ### Only tested
 
@@ -78,6 +86,8 @@ These hold for every pond and every move. The claims are in site/src/rules, and 
 - That the Dabbler uses all of its dozen moves, that each rival outscores the one below it in a short match, and that the page gives each rival its own skill.
 - All that the page shows and does. Page tests read back the score, the lists and the chart, and from the canvas each cell's mud, the water's owner, the beetles, a preview's cells, which way each arrow points, and the letters and numbers on the tags. They read those from the pixels (reading.tests). That works with DejaVu Sans and Liberation Sans, but an unusual system font could confuse them.
 - The mouse, touch and keys, how far Undo goes back, reloads, two tabs, and saves that are damaged or can't be written. A browser has no lock on its storage, so if two tabs save within a few milliseconds, one move can still be lost.
+- That looking back shows the right turn's position and judgment, returns to the game when it should, and leaves the game and its save alone.
+- That the turn on show is judged first, and that the page judges it the same, a piece at a time, if the worker fails or takes over 3 seconds. A whole game takes about 2 seconds in the worker, and about 30 that way.
 - That the computer makes the same move on the page itself, if its worker fails or takes over 3 seconds. The tests fake the worker for that.
 
 ## Where the brief was silent
@@ -90,6 +100,6 @@ These hold for every pond and every move. The claims are in site/src/rules, and 
 
 ## The code
 
-In site/src, rules/ is the game, and has no vars or views. picture/ draws on the canvas, and views/ has the markup. The state is in play.stet (the game), hand.stet (a move that's half made) and advice.stet (the suggestions). thinker.stet runs the computer's search in a worker.
+In site/src, rules/ is the game, and has no vars or views. picture/ draws on the canvas, and views/ has the markup. The state is in play.stet (the game, and which turn is on show), hand.stet (a move that's half made), advice.stet (the suggestions) and lookback.stet (the judgments). thinker.stet runs the computer's search in a worker, and judge.stet weighs and judges moves in one.
 
 The page uses Stet's look, dialog, shortcuts, toasts and list_keys. It leaves widgets/tooltips on the chart, where each bar would need its own stop for Tab. It also leaves extra/undo, whose history lasts only until a reload. Here the saved game is its list of moves, so Undo plays a shorter list.
