@@ -11,7 +11,7 @@ It's written in Stet, whose pages are experimental, and has only been tried in C
 
 ## An open question for the owner
 
-**Should a swim be suggested when no scoop gains anything?** The better swim is one that beats suggestion A, as it always was. So with no A, the page still only says "Try a swim."
+**What should a head start do where a doorstep is already a channel?** It has no scoop to give, and raising the other team's doorstep anyway would create mud. So that doorstep and its twin across the pond both stay as they are. Of the 9,999 ponds, 3,325 have one such pair and 615 have two. In 44, such as pond 91, all three are channels, and a head start changes nothing.
 
 ## Playing
 
@@ -21,11 +21,11 @@ You're Gold. Violet is one of three computer rivals, or a friend at the same scr
 - **Scoop:** pick one of your cells, and then a cell next door to pile its mud on.
 - Click twice, drag, or use the arrow keys and Enter. Each choice shows what it adds to your lead, and pointing at one shows the cells that would change hands. On a phone, tap twice, since a swipe up or down scrolls the page.
 - Point at a cell to see both teams' quickest routes to it.
-- On your turn the page tries every scoop, and suggests up to three with the largest effects. If a swim gains more than the first of them, it's suggested too, after them. Each also shows what the best reply gains. A switch turns them all off.
+- On your turn the page tries every scoop, and suggests up to three with the largest effects. If a swim gains more than the first of them, it's suggested too, after them. When no scoop gains anything, the best swim is suggested as A, if it gains something. Each also shows what the best reply gains. A switch turns them all off.
 - The two cells of the last scoop have a dashed outline while they settle.
 - Point at a bar of the chart, or Tab to it and use the arrow keys, to read the lead after that turn.
 - The new-game dialog says when it will replace a game under way, which is one that has a move and hasn't frozen. It asks nothing more.
-- At 844 by 390 and 390 by 700, the score, the whole pond and the prompt fit without scrolling, and so do the buttons for looking back.
+- At 844 by 390 and 390 by 700, the score, the whole pond and the prompt fit without scrolling, and so do the buttons for looking back. In the new-game dialog, the warning, Cancel and "Dive in" stay in sight, even if the choices scroll.
 
 The game is saved in the browser, and tabs share it.
 
@@ -34,6 +34,16 @@ The game is saved in the browser, and tabs share it.
 - If the save is erased or spoiled while the page is open, the game goes on, and its next move saves it again.
 - A browser that crashes can lose the last moves. The owner accepts that limit.
 
+## A head start
+
+The new-game dialog gives a head start to Gold, Violet or neither, with any rival, and opens on the current game's choice. A beetle's *doorstep* is the next cell in its row, toward the other team's end.
+
+- The game begins with each of that team's three doorsteps one scoop lower than the numbered pond has it, and each of the other team's one scoop higher. A doorstep that's already a channel stays as it is, and so does its twin, half a turn away.
+- It takes no turn, nothing is settling, and Undo can't take it back. Violet still opens, and there are still 24 turns.
+- The score and the chart's words show the lead that it gives, and turn 1's gain is counted from there.
+- It's saved with the game, and named beside the pond's number. A game keeps it through Undo, looking back, "Play on from here", a reload and other tabs.
+- With no head start, every pond, save and rival is as it was before there were any. Older saves have none.
+
 ## Looking back
 
 A move's *gain* is what it adds to its team's lead. Its *net* is its gain less the most that any legal reply gains, and turn 24 has no reply. A turn's *best move* has the highest net. Ties go to the larger gain, and then always the same way. A turn *missed* the best net less its own.
@@ -41,7 +51,7 @@ A move's *gain* is what it adds to its team's lead. Its *net* is its gain less t
 - Press a played turn on the chart, or use Enter or Space there, to see the pond and the score just before that move, with no ice, not even the rim that grows during a game. Earlier and Later step through the played turns. "Back to the game", Escape or a reload returns.
 - The move that was played is marked P. If the turn missed anything, the best move is marked B. Press either in the list to preview it, with its best reply marked R, and press it again to see both. The best move is shown only for turns already played.
 - Pointing at a cell shows that position's routes. There are no suggestions, moves or Undo.
-- The computer still moves, and the view stays put. It returns to the game if a new game or another tab changes the pond, the rival, or any move up to and including that turn's.
+- The computer still moves, and the view stays put. It returns to the game if a new game or another tab changes the pond, the rival, the head start, or any move up to and including that turn's.
 - Judging never holds up the page or the computer. The turn on show is judged first, and until then the page says so.
 - At the freeze, the page names each team's costliest turn, which missed the most (the earliest if equal), or says that it missed nothing. Pressing that, or the scoop of the game, looks back there.
 - "Play on from here" is offered on a person's turns. It asks first, saying how many turns will go, and then drops that turn and all later ones. If that number changes while it's asking, it asks afresh. It treats other tabs as Undo does. Nothing else about looking back changes the game or its save.
