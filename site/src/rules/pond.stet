@@ -1,7 +1,7 @@
 // The pond's mud and beetles, and the two moves that change them.
 import json { Json }
 import ./crowding
-import ./grid { Cell, cell_count, neighbors }
+import ./grid { Cell, cell_count, neighbors, spots }
 import ./mud { Bed }
 import ./routes { duration, is_route }
 import ./travel
@@ -48,7 +48,7 @@ fn are_apart(beetles: [Cell; beetle_count]) -> Bool {
   true
 }
 
-// A pond with a flat bottom. Every other pond is made from one of these, a move at a time.
+// A pond with a flat bottom. Every other pond is made from one of these, by moves and head starts.
 pub fn Pond.new(beetles: [Cell; beetle_count]) -> Pond {
   require are_apart(beetles)
 
@@ -207,4 +207,62 @@ pub fn Pond.after(self, move: Move) -> Pond {
   }
 
   Pond { bed, beetles }
+}
+
+// A beetle's doorstep is the next cell in its row, toward the other team's end.
+spec fn is_doorstep(step: Cell, cell: Cell, team: Team) -> Bool {
+  spots[step].row == spots[cell].row
+    and spots[step].column - spots[cell].column == if team == :gold { 2 } else { -2 }
+}
+
+// This is none for a beetle that faces the shore, as none does in a numbered pond.
+fn doorstep(cell: Cell, team: Team) -> Cell? {
+  claim every step: Cell { (result == step) == is_doorstep(step, cell, team) }
+
+  next = try Cell.of(if team == :gold { cell + 1 } else { cell - 1 })
+  if spots[next].row == spots[cell].row { next } else { none }
+}
+
+// What a head start adds to a cell on account of one beetle and its twin in the other team.
+spec fn shift(pond: Pond, team: Team, place: Int, cell: Cell) -> Int {
+  require 0 <= place < 3
+
+  from = doorstep(pond.cells_of(team)[place], team) else return 0
+  to = doorstep(pond.cells_of(team.other())[place], team.other()) else return 0
+  if pond.bed[from] == 0 or pond.bed[to] == 3 { return 0 }
+  if pond.beetles.has(from) or pond.beetles.has(to) { return 0 }
+  (if cell == to { 1 } else { 0 }) - (if cell == from { 1 } else { 0 })
+}
+
+// Lowers this team's doorsteps by a scoop, and raises the other team's. Mud is never created, so if
+// a doorstep has none to lift, its twin gets none.
+pub fn Pond.with_head_start(self, team: Team) -> Pond {
+  claim every cell: Cell {
+    result.bed[cell] - @bed[cell] == range_list(0, 3).sum(place => shift(self, team, place, cell))
+  }
+
+  // No beetle is moved or buried.
+  claim result.beetles == @beetles and every cell in @beetles { result.bed[cell] == @bed[cell] }
+  claim never panics
+
+  var bed = @bed
+  for place in 0..team_size {
+    invariant every cell: Cell {
+      bed[cell] - @bed[cell] == range_list(0, place).sum(done => shift(self, team, done, cell))
+    }
+
+    from = doorstep(@cells_of(team)[place], team) else continue
+    to = doorstep(@cells_of(team.other())[place], team.other()) else continue
+    if @can_lift(from) and @can_pile(to) {
+      // No two beetles of a team share a doorstep, so neither cell has given or taken a scoop yet.
+      prove every done in 0..place {
+        shift(self, team, done, from) >= 0 and shift(self, team, done, to) <= 0
+      }
+
+      bed[from] -= 1
+      bed[to] += 1
+    }
+  }
+
+  Pond { bed, beetles: @beetles }
 }

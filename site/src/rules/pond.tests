@@ -55,3 +55,20 @@ test "one team has too few beetles to surround the other, so there's always a sw
     }
   }
 }
+
+test "a head start gives one team channels to set out by, and the other banks" {
+  for (team, channels, banks) in [
+    (Team.gold, [44, 58, 73], [49, 64, 78]),
+    (Team.violet, [49, 64, 78], [44, 58, 73]),
+  ] {
+    begun = flat_pond().with_head_start(team)
+    expect grid.cells.filter(cell => begun.bed[cell] == mud.channel) == channels
+    expect grid.cells.filter(cell => begun.bed[cell] == mud.bank) == banks
+  }
+}
+
+test "a doorstep that's a channel has no scoop to give, so its twin gets none" {
+  begun = flat_pond().after(scoop(58, 59)).with_head_start(:gold)
+  expect [44, 58, 73].map(cell => begun.bed[cell]) == [0, 0, 0]
+  expect [78, 64, 49].map(cell => begun.bed[cell]) == [2, 1, 2]
+}

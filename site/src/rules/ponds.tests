@@ -1,3 +1,4 @@
+import ./pond { Team }
 import ./territory { Survey }
 
 test "a pond starts level, and is the same for both teams" (number: Number) {
@@ -26,4 +27,30 @@ test "all 9,999 ponds can be made, are fair, and are what they've always been" {
   }
 
   expect fingerprint == 141_884_553
+}
+
+test "in all 9,999 ponds, a head start changes just the doorsteps, and never puts its team behind" {
+  set_time_limit(120s)
+  team = each(Team.all)
+  var ponds_by_channels = [0; 4], level_starts = 0
+  for number in 1..=last_number {
+    made = numbered(number)
+    forward = if team == :gold { 1 } else { -1 }
+    doorsteps = made.cells_of(team).map(cell => cell + forward)
+    var bed = copy made.bed
+    for cell in doorsteps.filter(cell => made.bed[cell] != mud.channel) {
+      bed[cell] -= 1
+      bed[opposite(cell)] += 1
+    }
+
+    begun = made.with_head_start(team)
+    lead = Survey(begun).lead(team)
+    expect (number, begun.bed, begun.beetles) == (number, bed, made.beetles)
+    expect (number, lead >= 0) == (number, true)
+    ponds_by_channels[doorsteps.count(cell => made.bed[cell] == mud.channel)] += 1
+    if lead == 0 { level_starts += 1 }
+  }
+
+  // README.md gives these figures.
+  expect ponds_by_channels == [6015, 3325, 615, 44] and level_starts == 627
 }
