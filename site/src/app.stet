@@ -16,6 +16,7 @@ import ./views/new_game { NewGame }
 import ./views/result { BestScoop, CostliestTurns, Verdict }
 import ./views/score { Score }
 import ./views/suggestions { Suggestions }
+import ./words
 
 with Thinker = thinker.InWorker {}, Judge = judge.InWorker {}
 
@@ -100,7 +101,7 @@ view Page() {
 
 view Controls() {
   <footer class="controls">
-    <p class="matchup">"Pond {play.settings.pond} · {play.settings.rival.title} plays Violet"</p>
+    <p class="matchup">{words.matchup(play.settings)}</p>
     <div class="row">
       <button disabled={not play.can_undo} on.click={run(:undo)}>"Undo"</button>
       <button on.click={run(:new_game)}>"New game"</button>

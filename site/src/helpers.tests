@@ -148,7 +148,10 @@ pub fn turns_left(tab: BrowserTab) -> Int {
 
 // Opens pond 1 as if it had been saved after these moves.
 pub fn resume_pond(tab: BrowserTab, moves: [Move], rival: Rival = :friend) {
-  saved = Saved { settings: Setup { pond: 1, rival }, moves }
+  resume(tab, Saved { settings: Setup { pond: 1, rival }, moves })
+}
+
+pub fn resume(tab: BrowserTab, saved: Saved) {
   tab.store(:local, "game", json.encode(saved), is_heard: false)
   tab.reload()
   wait(3s)

@@ -2,11 +2,11 @@ import json
 import test_tabs { BrowserTab, css, wait }
 import ./helpers {
   canvas, click_cells, expect_shows_around, first_pond, look_back_at, open_page, point_at_cell,
-  resume_pond, saved_moves, score, start_game, text_of, turn_on_show, turns_left,
+  resume, resume_pond, saved_moves, score, start_game, text_of, turn_on_show, turns_left,
 }
 import ./rules/game { paddling }
 import ./rules/judgment { the_game }
-import ./rules/pond { scoop, swim }
+import ./rules/pond { Team, scoop, swim }
 import ./setup { Saved, Setup }
 import ./words
 
@@ -122,6 +122,7 @@ test "the view returns to the game just when another tab changes it up to that t
     (friends, paddling(3) + [scoop(87, 73)], false),
     (friends, paddling(0) + [swim(65, 64), swim(57, 56), swim(64, 65), swim(56, 57)], false),
     (Setup { rival: :digger }, paddling(5), false),
+    (Setup { rival: :friend, head_start: :gold }, paddling(6), false),
     (Setup { pond: 12, rival: :friend }, paddling(0), false),
   ] {
     tab.store(:local, "game", json.encode(Saved { settings: friends, moves: paddling(6) }))
@@ -347,4 +348,56 @@ test "a tab that's behind doesn't play on, but catches up" {
   tab.click("Play on")
   expect saved_moves(tab) == later.moves and tab.count(css(".chart rect")) == 12
   expect turn_on_show(tab) == 8 and tab.count(css("dialog")) == 0
+}
+
+const violet_ahead = Setup { pond: 2, rival: :friend, head_start: :violet }
+
+fn look_back_at_head_start() -> BrowserTab {
+  tab = open_page()
+  resume(tab, Saved { settings: violet_ahead, moves: [swim(105, 91)] })
+  look_back_at(tab, 1)
+  wait(100ms)
+  tab
+}
+
+test "turn 1 is judged from the head start, and playing on from it keeps the head start" {
+  tab = look_back_at_head_start()
+  expect score(tab) == "50 | 72" and text_of(tab, ".prompt").starts_with("Violet missed 5.")
+  expect moves_listed(tab)[0] == "P Played: swim Gain +9 · Best reply +9 Net 0"
+  expect moves_listed(tab)[1].starts_with("B Best: swim")
+    and text_of(tab, ".best strong") == "Net +5"
+  expect judgment.judge(Saved { settings: violet_ahead }.resume(), swim(105, 91)).best.move
+    == swim(105, 77)
+  expect tab.name_of(css(".chart rect")) == "Turn 1: Violet leads by 31"
+  tab.click(css(".moves .best"))
+  expect text_of(tab, ".prompt") == "With this swim: Gold 50 → 44, Violet 72 → 78."
+
+  tab.click("Play on from here")
+  tab.click("Play on")
+  expect turn_on_show(tab) is none and score(tab) == "50 | 72" and turns_left(tab) == 24
+  expect tab.stored(:local, "game") == json.encode(Saved { settings: violet_ahead })
+}
+
+test "the view returns to the game when another tab starts the same pond with no head start" {
+  tab = look_back_at_head_start()
+  start_game(open_page(), "A friend", 2)
+  expect turn_on_show(tab) is none and score(tab) == "59 | 59"
+  expect text_of(tab, ".matchup") == "Pond 2 · A friend plays Violet"
+}
+
+test "the same move is judged afresh when only the head start has changed" {
+  tab = open_page()
+  var gains = Set<Int>()
+  for head_start in [some(Team.violet), none] {
+    settings = Setup { ..violet_ahead, head_start }
+    tab.store(:local, "game", json.encode(Saved { settings, moves: [swim(65, 64)] }))
+    expect turn_on_show(tab) is none
+    look_back_at(tab, 1)
+    wait(100ms)
+    gain = Turn(Saved { settings }.resume(), swim(65, 64)).swing()
+    expect moves_listed(tab)[0].starts_with("P Played: swim Gain {words.signed(gain)} ")
+    gains.add(gain)
+  }
+
+  expect gains.size == 2
 }

@@ -4,7 +4,6 @@ import widgets/toasts
 import ./rules/game { Game }
 import ./rules/grid
 import ./rules/pond { Move, Team }
-import ./rules/ponds
 import ./rules/story
 import ./setup { Saved, Setup }
 import ./thinker
@@ -31,7 +30,7 @@ pub live shown = if @past_turn is some(turn) { saved_after(turn - 1).resume() } 
 // No turn follows the freeze, so nothing is settling then.
 pub live settling = grid.cells.filter(cell => @shown.is_settling(cell) and not @shown.is_frozen())
 
-pub live turns = story.turns(ponds.numbered(@settings.pond), @current.moves)
+pub live turns = story.turns(@settings.starting_pond(), @current.moves)
 
 pub live best_scoop = if @current.is_frozen() { story.best_scoop(@turns) } else { none }
 
@@ -62,7 +61,7 @@ pub fn stop_looking_back() { @past_turn = none }
 
 pub fn start(chosen: Setup) {
   @settings = chosen
-  show(Game(ponds.numbered(chosen.pond)))
+  show(Game(chosen.starting_pond()))
 }
 
 // Makes a person's move.

@@ -1,12 +1,13 @@
 import json
 import test_tabs { BrowserTab, css, wait }
 import ./helpers {
-  click_cells, expect_shows, first_pond, open_page, resume_pond, saved_moves, start_game, text_of,
-  turns_left,
+  click_cells, expect_shows, first_pond, open_page, resume, resume_pond, saved_moves, score,
+  start_game, text_of, turns_left,
 }
 import ./rules/game { paddling }
 import ./rules/opponent { Skill }
 import ./rules/pond { scoop, swim }
+import ./rules/ponds
 
 with test_tabs
 
@@ -297,4 +298,44 @@ test "an open game outlasts a save that's erased or spoiled, and its next move s
     expect text_of(tab, ".matchup") == "Pond 1 · A friend plays Violet"
     expect tab.count(css(".toast")) == 0
   }
+}
+
+const violet_ahead = Setup { pond: 2, rival: :friend, head_start: :violet }
+
+test "a head start lasts through a move, a second tab, Undo and a reload" {
+  set_time_limit(120s)
+  first = open_page()
+  resume(first, Saved { settings: violet_ahead })
+  click_cells(first, [105, 91])
+  second = open_page()
+  for tab in [first, second] {
+    expect score(tab) == "44 | 75" and turns_left(tab) == 23
+    expect text_of(tab, ".matchup") == "Pond 2 · Violet's head start · A friend plays Violet"
+  }
+
+  second.click("Undo")
+  for (tab, is_reloaded) in [(first, false), (second, false), (first, true)] {
+    if is_reloaded { tab.reload() }
+    tab.press("u")
+    expect score(tab) == "50 | 72" and turns_left(tab) == 24 and tab.is_disabled("Undo")
+    expect text_of(tab, ".matchup") == "Pond 2 · Violet's head start · A friend plays Violet"
+  }
+}
+
+test "a tab that missed a change of head start takes that up, and doesn't save over it" {
+  tab = open_page()
+  resume(tab, Saved { settings: Setup { ..violet_ahead, head_start: none } })
+  save_unheard(tab, Saved { settings: violet_ahead })
+  click_cells(tab, [65, 64])
+  expect tab.stored(:local, "game") == json.encode(Saved { settings: violet_ahead })
+  expect score(tab) == "50 | 72" and turns_left(tab) == 24
+}
+
+test "a save from before there were head starts opens with none, and no warning" {
+  tab = open_page()
+  text = `{"settings":{"pond":1,"rival":"friend"},"moves":[{"kind":"scoop","from":35,"to":22}]}`
+  tab.store(:local, "game", text, is_heard: false)
+  tab.reload()
+  expect score(tab) == "51 | 68" and text_of(tab, ".matchup") == "Pond 1 · A friend plays Violet"
+  expect tab.count(css(".toast")) == 0 and tab.stored(:local, "game") == text
 }

@@ -2,7 +2,7 @@
 import json { Json }
 import ./rules/game { Game }
 import ./rules/opponent { Skill }
-import ./rules/pond { Move }
+import ./rules/pond { Move, Pond, Team }
 import ./rules/ponds
 
 // Who plays Violet.
@@ -15,11 +15,24 @@ pub table Rival | title: Str    | manner: Str                                | s
 
 Rival is Json
 
-pub data Setup { pond: ponds.Number = 1, rival: Rival = :digger }
+pub data Setup { pond: ponds.Number = 1, rival: Rival = :digger, head_start: Team? = none }
 Setup is Json
 
-// Only the moves are saved, and they're played again by the rules. So no save, however it was
-// edited, can hold a pond that the rules couldn't have made.
+// The pond as it is before the first move.
+pub fn Setup.starting_pond(self) -> Pond {
+  claim if @head_start is none { identical(result, ponds.numbered(@pond)) }
+  claim every team: Team {
+    if @head_start == team {
+      identical(result, ponds.numbered(@pond).with_head_start(team))
+    }
+  }
+
+  numbered = ponds.numbered(@pond)
+  if @head_start is some(team) { numbered.with_head_start(team) } else { numbered }
+}
+
+// Only the setup and the moves are saved, and they're played again by the rules. So no save,
+// however it was edited, can hold a pond that the rules couldn't have made.
 pub data Saved { settings: Setup = Setup {}, moves: List<Move> = [] }
 Saved is Json
 
@@ -29,13 +42,11 @@ pub fn read_save(text: Str) -> Saved? {
   claim result == if decoded is some(it) and reached(it) is not none { decoded } else { none }
 
   saved = try json.try_decode<Saved>(text)
-  _ = try game.replay(ponds.numbered(saved.settings.pond), saved.moves)
+  _ = try game.replay(saved.settings.starting_pond(), saved.moves)
   saved
 }
 
-spec fn reached(saved: Saved) -> Game? {
-  game.reached(ponds.numbered(saved.settings.pond), saved.moves)
-}
+spec fn reached(saved: Saved) -> Game? { game.reached(saved.settings.starting_pond(), saved.moves) }
 
 pub fn Saved.resume(self) -> Game {
   claim identical(some(result), reached(self))
@@ -43,7 +54,7 @@ pub fn Saved.resume(self) -> Game {
   // Neither a reload nor Undo loses a move that it was given.
   claim result.moves == @moves
 
-  game.replay(ponds.numbered(@settings.pond), @moves) else panic("a save is checked as it's read")
+  game.replay(@settings.starting_pond(), @moves) else panic("a save is checked as it's read")
 }
 
 // Whether a game with these settings and moves is this one, or went on from it.

@@ -6,10 +6,16 @@ import ./rules/mud { Scoops }
 import ./rules/pond { Kind, Team }
 import ./rules/story { Turn }
 import ./rules/territory { Survey }
+import ./setup { Setup }
 
 pub table team_name(team: Team) -> Str {
   :gold   => "Gold"
   :violet => "Violet"
+}
+
+pub fn matchup(settings: Setup) -> Text {
+  head_start = settings.head_start.map(team => " · {team_name(team)}'s head start") else ""
+  "Pond {settings.pond}{head_start} · {settings.rival.title} plays Violet"
 }
 
 pub fn signed(number: Int) -> Text {

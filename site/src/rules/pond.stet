@@ -13,6 +13,7 @@ pub const beetle_count = 2 * team_size
 pub const swim_seconds = 3
 
 pub type Team = gold | violet
+Team is Json
 
 pub fn Team.other(self) -> Team {
   if self == :gold { :violet } else { :gold }
