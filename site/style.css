@@ -90,8 +90,9 @@ body { background: var(--night) }
 
 .controls button { flex: auto }
 .matchup { color: var(--muted-foreground); font-size: 0.8rem }
-.rivals { display: grid; gap: 0.6rem }
-.rivals small { display: block; color: var(--muted-foreground) }
+.rivals, .head-start { display: grid; gap: 0.6rem }
+.head-start .row { --gap: 1.5rem }
+:is(.rivals, .head-start) small { display: block; color: var(--muted-foreground) }
 
 /* It's as tall whatever it holds, or pressing the chart would move the chart. */
 #panel { flex: none; min-height: 14.25rem; outline: none }

@@ -18,9 +18,10 @@ pub fn open_page() -> BrowserTab {
   tab
 }
 
-pub fn start_game(tab: BrowserTab, rival: Str, number: Int) {
+pub fn start_game(tab: BrowserTab, rival: Str, number: Int, head_start: Str? = none) {
   tab.click("New game")
   tab.click(rival)
+  if head_start is some(choice) { tab.click(choice) }
   tab.type("Pond number", "{number}")
   tab.click("Dive in")
 }

@@ -380,7 +380,7 @@ test "turn 1 is judged from the head start, and playing on from it keeps the hea
 
 test "the view returns to the game when another tab starts the same pond with no head start" {
   tab = look_back_at_head_start()
-  start_game(open_page(), "A friend", 2)
+  start_game(open_page(), "A friend", 2, head_start: "None")
   expect turn_on_show(tab) is none and score(tab) == "59 | 59"
   expect text_of(tab, ".matchup") == "Pond 2 · A friend plays Violet"
 }

@@ -1,16 +1,19 @@
 // The dialog that starts a game.
 import widgets/dialog
 import ../play
+import ../rules/pond { Team }
 import ../rules/ponds
 import ../setup { Rival, Setup }
+import ../words
 
 pub view NewGame(on.close) {
   var rival = play.settings.rival
+  var head_start = play.settings.head_start
   var pond: ponds.Number? = ponds.Number.of(1 + Random.below(ponds.last_number))
 
   fn start() {
     number = @pond else return
-    play.start(Setup { pond: number, rival: @rival })
+    play.start(Setup { pond: number, rival: @rival, head_start: @head_start })
     on.close()
   }
 
@@ -31,6 +34,26 @@ pub view NewGame(on.close) {
             <span><strong>{choice.title}</strong>" "<small>{choice.manner}</small></span>
           </label>
         }
+      </fieldset>
+      <fieldset class="head-start" aria-describedby="head-start-hint">
+        <legend>"Head start"</legend>
+        <div class="row">
+          for at, choice in [none, some(Team.gold), some(Team.violet)] key at {
+            <label>
+              <input
+                type="radio"
+                name="head-start"
+                checked={@head_start == choice}
+                on.change={@head_start = choice}
+              />
+              {choice.map(team => words.team_name(team)) else "None"}
+            </label>
+          }
+        </div>
+        <small id="head-start-hint">
+          "Moves a scoop of mud from in front of each of that team's beetles, if there's any to lift, "
+          "to in front of the other team's."
+        </small>
       </fieldset>
       <label>
         "Pond number"

@@ -1,0 +1,73 @@
+import test_tabs { BrowserTab, css, wait }
+import ../helpers {
+  expect_shows, open_page, point_at_cell, saved_moves, score, start_game, text_of, turns_left,
+}
+import ../rules/pond { swim }
+import ../rules/territory { Survey }
+
+with test_tabs
+
+fn head_starts_chosen(tab: BrowserTab) -> List<Str> {
+  choices: List<Str> = ["None", "Gold", "Violet"]
+  choices.filter(choice => tab.is_checked(choice))
+}
+
+test "pond 2 begins level, or with Violet 22 ahead and no turn taken" {
+  set_time_limit(120s)
+  tab = open_page()
+  start_game(tab, "A friend", 2)
+  expect score(tab) == "59 | 59" and text_of(tab, ".matchup") == "Pond 2 · A friend plays Violet"
+
+  start_game(tab, "A friend", 2, head_start: "Violet")
+  wait(3s)
+  expect score(tab) == "50 | 72" and text_of(tab, ".countdown small") == "1 neutral"
+  expect text_of(tab, ".chart small") == "Violet leads by 22" and tab.count(css(".chart rect")) == 0
+  expect text_of(tab, ".to-move span") == "Violet" and turns_left(tab) == 24
+  expect tab.is_disabled("Undo")
+  for cell in [18, 37, 58, 64, 85, 104] {
+    point_at_cell(tab, cell)
+    depth = if cell is 37 | 64 | 104 { "Channel." } else { "Bank." }
+    expect text_of(tab, ".race").starts_with(depth)
+      and not text_of(tab, ".race").contains("settling")
+  }
+
+  expect_shows(tab, Survey(ponds.numbered(2).with_head_start(:violet)))
+}
+
+test "with Gold's head start in pond 1, Violet's suggestions are counted from there" {
+  tab = open_page()
+  start_game(tab, "A friend", 1, head_start: "Gold")
+  expect text_of(tab, ".matchup") == "Pond 1 · Gold's head start · A friend plays Violet"
+  expect score(tab) == "72 | 49" and text_of(tab, ".found strong") == "+18 | +13 | +7 | +20"
+  expect text_of(tab, ".found button:nth-of-type(4)").starts_with("D Swim: ")
+  tab.click(css(".found button:nth-of-type(4)"))
+  expect saved_moves(tab) == [swim(93, 105)]
+}
+
+test "the Digger opens from its head start, which a reload and the dialog both remember" {
+  tab = open_page()
+  start_game(tab, "The Digger", 2, head_start: "Violet")
+  wait(2s)
+  for is_reloaded in [false, true] {
+    if is_reloaded { tab.reload() }
+    expect saved_moves(tab) == [swim(105, 77)] and score(tab) == "44 | 78"
+    expect text_of(tab, ".matchup") == "Pond 2 · Violet's head start · The Digger plays Violet"
+  }
+
+  tab.click("New game")
+  expect head_starts_chosen(tab) == ["Violet"]
+}
+
+test "a head start that's chosen and then canceled is forgotten" {
+  tab = open_page()
+  start_game(tab, "A friend", 2)
+  for _ in 0..2 {
+    tab.click("New game")
+    expect head_starts_chosen(tab) == ["None"]
+    expect text_of(tab, ".head-start small").starts_with("Moves a scoop of mud")
+    tab.click("Gold")
+    expect head_starts_chosen(tab) == ["Gold"] and tab.is_checked("A friend")
+    tab.click("Cancel")
+    expect score(tab) == "59 | 59"
+  }
+}
