@@ -94,6 +94,10 @@ body { background: var(--night) }
 .head-start .row { --gap: 1.5rem }
 :is(.rivals, .head-start) small { display: block; color: var(--muted-foreground) }
 
+/* Only the choices scroll, so the warning and the buttons stay in sight. The padding leaves room for a focus ring. */
+.new-game[open], .new-game form { display: flex; flex-direction: column; min-height: 0 }
+.choices { display: grid; gap: 1.25rem; min-height: 4rem; margin: -0.25rem; padding: 0.25rem; overflow-y: auto }
+
 /* It's as tall whatever it holds, or pressing the chart would move the chart. */
 #panel { flex: none; min-height: 14.25rem; outline: none }
 
@@ -199,6 +203,16 @@ body { background: var(--night) }
 .help h2 { outline: none }
 .help strong { color: var(--mint) }
 
+/* On a phone, the dialog closes up so that few of its choices need scrolling to. */
+@media (max-height: 32rem), (max-width: 36rem) {
+  .game .new-game { padding-block: 0.75rem }
+  .new-game h2 { margin-bottom: 0.4rem }
+  .new-game form, .choices { gap: 0.5rem 1.5rem }
+  .rivals, .head-start { gap: 0.25rem }
+  .new-game .alert { padding-block: 0.3rem }
+  .new-game footer { margin: 0; padding: 0; border: 0 }
+}
+
 /* A short window, such as a phone on its side, keeps the notes beside the pond. */
 @media (max-height: 32rem) and (width > 36rem) {
   .game { grid-template-columns: minmax(0, 1fr) clamp(19rem, 40vw, 21rem); min-height: 0 }
@@ -215,6 +229,11 @@ body { background: var(--night) }
   .steps { padding-block: 0.2rem }
   .steps h2 { font-size: 1rem }
   .verdict { margin-block: 0.2rem; padding-block: 0.2rem }
+
+  /* The choices stand side by side here, so that all can be seen at once. */
+  .game .new-game { width: 46rem; max-width: calc(100vw - 2rem) }
+  .choices { grid-template-columns: 1fr 1fr }
+  .rivals { grid-row: span 2 }
 }
 
 @media (max-width: 56rem) and (height > 32rem), (max-width: 36rem) {

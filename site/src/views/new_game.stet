@@ -17,51 +17,53 @@ pub view NewGame(on.close) {
     on.close()
   }
 
-  <dialog.Dialog aria-label="Set up a game" on.close={on.close()}>
+  <dialog.Dialog class="new-game" aria-label="Set up a game" on.close={on.close()}>
     <h2>"Set up a game"</h2>
     <form on.submit={start()}>
-      <fieldset class="rivals">
-        <legend>"Who plays Violet?"</legend>
-        for choice in Rival.all {
-          <label>
-            <input
-              type="radio"
-              name="rival"
-              aria-label={choice.title}
-              checked={@rival == choice}
-              on.change={@rival = choice}
-            />
-            <span><strong>{choice.title}</strong>" "<small>{choice.manner}</small></span>
-          </label>
-        }
-      </fieldset>
-      <fieldset class="head-start" aria-describedby="head-start-hint">
-        <legend>"Head start"</legend>
-        <div class="row">
-          for at, choice in [none, some(Team.gold), some(Team.violet)] key at {
+      <div class="choices">
+        <fieldset class="rivals">
+          <legend>"Who plays Violet?"</legend>
+          for choice in Rival.all {
             <label>
               <input
                 type="radio"
-                name="head-start"
-                checked={@head_start == choice}
-                on.change={@head_start = choice}
+                name="rival"
+                aria-label={choice.title}
+                checked={@rival == choice}
+                on.change={@rival = choice}
               />
-              {choice.map(team => words.team_name(team)) else "None"}
+              <span><strong>{choice.title}</strong>" "<small>{choice.manner}</small></span>
             </label>
           }
-        </div>
-        <small id="head-start-hint">
-          "Moves a scoop of mud from in front of each of that team's beetles, if there's any to lift, "
-          "to in front of the other team's."
-        </small>
-      </fieldset>
-      <label>
-        "Pond number"
-        <input inputmode="numeric" aria-label="Pond number" value={edit @pond}/>
-        <small>
-          "Choose from 1 to {ponds.last_number}. You're in pond {play.settings.pond} now."
-        </small>
-      </label>
+        </fieldset>
+        <fieldset class="head-start" aria-describedby="head-start-hint">
+          <legend>"Head start"</legend>
+          <div class="row">
+            for at, choice in [none, some(Team.gold), some(Team.violet)] key at {
+              <label>
+                <input
+                  type="radio"
+                  name="head-start"
+                  checked={@head_start == choice}
+                  on.change={@head_start = choice}
+                />
+                {choice.map(team => words.team_name(team)) else "None"}
+              </label>
+            }
+          </div>
+          <small id="head-start-hint">
+            "Lifts a scoop of mud from in front of each of that team's beetles, if there's any "
+            "there, and piles it in front of the other team's."
+          </small>
+        </fieldset>
+        <label>
+          "Pond number"
+          <input inputmode="numeric" aria-label="Pond number" value={edit @pond}/>
+          <small>
+            "Choose from 1 to {ponds.last_number}. You're in pond {play.settings.pond} now."
+          </small>
+        </label>
+      </div>
       if not play.current.moves.is_empty() and not play.current.is_frozen() {
         <p class="alert warning">"This will replace the game that's under way."</p>
       }

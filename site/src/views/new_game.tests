@@ -1,6 +1,7 @@
-import test_tabs { BrowserTab, css, wait }
+import test_tabs { BoundingBox, BrowserTab, css, open_blank_tab, wait }
 import ../helpers {
-  expect_shows, open_page, point_at_cell, saved_moves, score, start_game, text_of, turns_left,
+  expect_shows, open_page, point_at_cell, resume_pond, saved_moves, score, start_game, text_of,
+  turns_left,
 }
 import ../rules/pond { swim }
 import ../rules/territory { Survey }
@@ -64,10 +65,50 @@ test "a head start that's chosen and then canceled is forgotten" {
   for _ in 0..2 {
     tab.click("New game")
     expect head_starts_chosen(tab) == ["None"]
-    expect text_of(tab, ".head-start small").starts_with("Moves a scoop of mud")
+    expect text_of(tab, ".head-start small").starts_with("Lifts a scoop of mud")
     tab.click("Gold")
     expect head_starts_chosen(tab) == ["Gold"] and tab.is_checked("A friend")
     tab.click("Cancel")
     expect score(tab) == "59 | 59"
+  }
+}
+
+fn is_inside(box: BoundingBox, outer: BoundingBox) -> Bool {
+  box.x >= outer.x - 0.5
+    and box.y >= outer.y - 0.5
+    and box.x + box.width <= outer.x + outer.width + 0.5
+    and box.y + box.height <= outer.y + outer.height + 0.5
+}
+
+// Nothing here scrolls, so this is what a person would see.
+fn expect_foot_in_sight(tab: BrowserTab, width: Int, height: Int) {
+  (frame, choices) = (tab.bounding_box(css("dialog")), tab.bounding_box(css(".choices")))
+  expect is_inside(frame, BoundingBox { x: 0.0, y: 0.0, width: F64(width), height: F64(height) })
+  foot = tab.bounding_boxes(css("dialog .warning, dialog footer button"))
+  expect foot.size == 3 and foot.all(box => is_inside(box, frame) and not box.overlaps(choices))
+}
+
+test "on a phone, the warning and the buttons stay in sight, and every choice can be reached" {
+  set_time_limit(120s)
+  tab = open_blank_tab()
+  if each(true, false) { tab.add_touch_screen() }
+  tab.set_frame_rate(2)
+  tab.visit("/")
+  resume_pond(tab, [swim(65, 64)])
+
+  // In the last two windows, the choices have to scroll.
+  for (width, height) in [(844, 390), (390, 700), (568, 320), (320, 568)] {
+    tab.resize(width, height)
+    tab.click("New game")
+    expect_foot_in_sight(tab, width, height)
+    for choice in Rival.all.map(rival => rival.title) + ["Gold", "Violet", "None"] {
+      tab.click(choice)
+      expect tab.is_checked(choice)
+    }
+
+    tab.click("Pond number")
+    expect is_inside(tab.bounding_box("Pond number"), tab.bounding_box(css(".choices")))
+    expect_foot_in_sight(tab, width, height)
+    tab.click("Cancel")
   }
 }
