@@ -17,22 +17,10 @@ pub live is_wanted = @preference.value
 // The one that a person is looking at, as its place in the list and the game's version then.
 var considered: (Int, Int)? = none
 
-live earthworks: List<Rated> = if @is_wanted and play.can_move {
-  search.best_earthworks(play.current, most_earthworks)
+pub live suggestions: List<Rated> = if @is_wanted and play.can_move {
+  search.suggestions(play.current, most_earthworks)
 } else {
   []
-}
-
-// Someone who only ever digs is soon boxed in, so they're told when a swim would gain more.
-live better_swim: Rated? = match @earthworks.first() {
-  some(best) if search.best_swim(play.current) is some(swim) and swim.swing > best.swing => swim
-  else => none
-}
-
-pub live suggestions: List<Rated> = if @better_swim is some(swim) {
-  @earthworks + [swim]
-} else {
-  @earthworks
 }
 
 pub live preview: Turn? = match @considered {

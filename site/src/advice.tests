@@ -1,11 +1,13 @@
+import json
 import test_tabs { css, wait }
 import ./helpers {
-  canvas, click_cells, expect_shows, first_pond, open_page, open_pond, point_at_cell, resume_pond,
-  saved_moves, text_of, turns_left,
+  canvas, click_cells, expect_shows, first_pond, open_page, open_pond, point_at_cell, resume,
+  resume_pond, saved_moves, score, text_of, turns_left,
 }
 import ./rules/game { paddling }
 import ./rules/grid
 import ./rules/pond { scoop, swim }
+import ./setup { Saved, Setup }
 import ./words
 
 with test_tabs
@@ -139,4 +141,50 @@ test "a suggestion never shows the reply from an earlier turn, and on the last t
   expect tab.texts(css(".found small")).first() == "Finding the best reply…"
   wait(1s)
   expect tab.texts(css(".found small"))[..3] == ["No reply", "No reply", "No reply"]
+}
+
+// After these moves, no scoop gains anything.
+const dug_out = Saved {
+  settings: Setup { pond: 112, rival: :friend },
+  moves: [
+    scoop(12, 4), scoop(8, 0), scoop(23, 13), scoop(9, 1), swim(36, 11), swim(30, 9),
+    scoop(113, 102), swim(86, 87), scoop(114, 103), swim(87, 100),
+  ],
+}
+
+test "when no scoop gains anything, the best swim is suggested as A, unless the switch is off" {
+  tab = open_page()
+  resume(tab, dug_out)
+  expect score(tab) == "63 | 58" and text_of(tab, ".found > *").starts_with("A Swim: ")
+  expect text_of(tab, ".found strong") == "+7" and text_of(tab, ".found small") == "Best reply +5"
+
+  tab.click("Suggest scoops")
+  expect text_of(tab, ".found") == "You're finding your own."
+  tab.click("Suggest scoops")
+
+  tab.click(css(".found button"))
+  expect saved_moves(tab) == dug_out.moves + [swim(92, 113)] and score(tab) == "59 | 61"
+}
+
+test "the computer's swim isn't suggested to the person who's waiting for it" {
+  tab = open_page()
+  tab.store(:local, "game", json.encode(Saved { ..dug_out, settings: Setup { pond: 112 } }))
+  expect score(tab) == "63 | 58"
+  expect text_of(tab, ".found") == "On your turn, the page tries every scoop and lists the best."
+}
+
+test "when no swim gains anything either, nothing is suggested" {
+  stalled = Saved {
+    settings: Setup { pond: 20, rival: :friend },
+    moves: [
+      swim(36, 62), swim(86, 85), swim(62, 61), swim(29, 28), swim(61, 73), swim(28, 27),
+      swim(73, 86), swim(85, 84), scoop(30, 17), swim(84, 83), scoop(17, 16), swim(83, 69),
+      scoop(85, 71), scoop(96, 83),
+    ],
+  }
+
+  expect search.best_swim(stalled.resume())?.swing == 0
+  tab = open_page()
+  resume(tab, stalled)
+  expect text_of(tab, ".found") == "No scoop gains anything just now. Try a swim."
 }

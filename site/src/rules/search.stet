@@ -136,3 +136,28 @@ pub fn best_swim(game: Game) -> Rated? {
 
   swims.map(move => rate(game, move)).max_by(rated => rated.swing)
 }
+
+// The best earthworks, and then the best swim if it gains more. Someone who only ever digs is soon
+// boxed in. With no earthwork to beat, the swim only has to gain something.
+pub fn suggestions(game: Game, most_earthworks: Size) -> List<Rated> {
+  spec earthworks = best_earthworks(game, most_earthworks)
+  spec is_swim_better = best_swim(game) is some(best)
+    and best.swing > 0
+    and every rated in earthworks { best.swing > rated.swing }
+  claim result.size == earthworks.size + if is_swim_better { 1 } else { 0 }
+  claim result[..earthworks.size] == earthworks
+  claim if is_swim_better { result.last() == best_swim(game) }
+
+  // Nobody is steered to a move that gains nothing, or left without one that gains the most.
+  claim every rated in result { game.allows(rated.move) and true_swing(game, rated.move) > 0 }
+  claim every move: Move {
+    if most_earthworks > 0 and game.allows(move) and true_swing(game, move) > 0 {
+      any rated in result { true_swing(game, move) <= true_swing(game, rated.move) }
+    }
+  }
+
+  var found = best_earthworks(game, most_earthworks)
+  to_beat = found.first()?.swing else 0
+  if best_swim(game) is some(swim) and swim.swing > to_beat { found.push(swim) }
+  found
+}
