@@ -62,14 +62,15 @@ A move's *gain* is what it adds to its team's lead. Its *net* is its gain less t
 
 These hold for every pond and every move. The claims are in site/src/rules, and in site/src/setup.stet.
 
-- **Mud is moved in whole scoops, and never created.** A scoop takes exactly one from a cell and adds it to a cell that touches it, a swim moves none, and the pond always holds 123 (pond.stet, grid.stet).
+- **Mud is moved in whole scoops, and never created.** A scoop takes exactly one from a cell and adds it to a cell that touches it, a swim moves none, and the pond always holds 123, with or without a head start (pond.stet, grid.stet).
+- **A head start moves one scoop from each of its team's doorsteps to the matching beetle's doorstep in the other team, and changes nothing else.** It leaves out a pair only if there's no scoop to lift, no room to pile it, or a beetle or the shore in the way. It moves and buries no beetle, and never panics. A save is played again from the pond with its own head start, and with none that's just the numbered pond (pond.stet, setup.stet). That the page keeps the head start, and counts from it, is only tested.
 - **A move is allowed exactly when the rules below say so:** whose turn it is, whose cell or beetle, the 3 seconds of a swim, the climb when walled in, and the turn that a scoop takes to settle. No swim goes more than three cells (pond.stet, game.stet).
 - **Travel times are the true cheapest.** Some route takes just the time that's given for a cell, and no route is quicker. The route that's given for a cell takes just that time. Finding the times and the route always ends, and never panics (travel.stet, routes.stet, territory.stet).
 - **A cell belongs to the team that's there strictly sooner, and is neutral exactly when they tie.** The score counts each cell once (territory.stet).
 - **No beetle can be buried.** No move changes the mud in a beetle's cell, and two beetles never share one. However the mud lies, a beetle has somewhere to swim, unless other beetles fill every cell around it (pond.stet).
 - **A team always has a move until the freeze,** even in a corner. The computer always finds one, and its search ends and never panics (crowding.stet, game.stet, opponent.stet).
 - **The opponent measures a move by the cells that actually change hands.** Each rating equals the change in its lead when the move is really made. Every rival plays one of its dozen best legal moves. No legal move gains more than the Digger's, and none of the dozen does better against the best reply than the Schemer's (search.stet, opponent.stet).
-- **The suggestions are the best scoops there are.** Each is legal and gains what it says, the best comes first, and no two share a cell. A scoop that gains something is left out only if it shares a cell with one that's as good, or the list is full of ones that are. The best swim is legal and gains what it says, and no swim gains more. Both searches end, and never panic (search.stet). Whether that swim is listed is only tested.
+- **The suggestions are the best scoops there are.** Each is legal and gains what it says, the best comes first, and no two share a cell. A scoop that gains something is left out only if it shares a cell with one that's as good, or the list is full of ones that are. The best swim is legal and gains what it says, and no swim gains more. Both searches end, and never panic. That swim is listed, last, exactly when it gains something and beats every scoop. So every suggestion gains something, and if any move does, one that gains the most is listed (search.stet). When the page shows the list, and its letters, are only tested.
 - **A move's gain, best reply and net are what really playing them gives.** The reply is legal, no legal reply gains more, and only turn 24 has none (judgment.stet).
 - **No legal move has a higher net than the one that's called best,** and none with the same net gains more. Whatever the reply, the best move keeps its net, and no turn missed less than nothing. That holds whether the search runs all at once or a piece at a time. Run all at once, as in the worker, it ends and never panics (judgment.stet).
 - **A team's costliest turn is its own, and the earliest of those that missed the most.** It has none exactly when it missed nothing (judgment.stet). Giving that function the right 24 turns is only tested.
@@ -93,6 +94,8 @@ These hold for every pond and every move. The claims are in site/src/rules, and 
 
 - The pond's shape, and what each depth costs.
 - That each of the 9,999 ponds can be made, is the same for both teams, and hasn't changed, since a save holds only its number.
+- That in each of them, with either head start, a pair of doorsteps is left out only for being channels, and the team with the head start doesn't begin behind. In 627 ponds it begins level.
+- That a game with no head start is saved as it was before there were any, and that such a save opens.
 - That the Dabbler uses all of its dozen moves, that each rival outscores the one below it in a short match, and that the page gives each rival its own skill.
 - All that the page shows and does. Page tests read back the score, the lists and the chart, and from the canvas each cell's mud, the water's owner, the beetles, a preview's cells, which way each arrow points, and the letters and numbers on the tags. They read those from the pixels (reading.tests). That works with DejaVu Sans and Liberation Sans, but an unusual system font could confuse them.
 - The mouse, touch and keys, how far Undo goes back, reloads, two tabs, and saves that are damaged or can't be written. A browser has no lock on its storage, so if two tabs save within a few milliseconds, one move can still be lost.
