@@ -60,30 +60,44 @@ A move's *gain* is what it adds to its team's lead. Its *net* is its gain less t
 
 ### Proved
 
-These hold for every pond and every move. The claims are in site/src/rules, and in site/src/setup.stet.
+These hold for every pond and every move. They're about the game's rules, and the next part says where they stop. The claims are in the files that are named, under site/src.
 
-- **Mud is moved in whole scoops, and never created.** A scoop takes exactly one from a cell and adds it to a cell that touches it, a swim moves none, and the pond always holds 123, with or without a head start (pond.stet, grid.stet).
-- **A head start moves one scoop from each of its team's doorsteps to the matching beetle's doorstep in the other team, and changes nothing else.** It leaves out a pair only if there's no scoop to lift, no room to pile it, or a beetle or the shore in the way. It moves and buries no beetle, and never panics. A save is played again from the pond with its own head start, and with none that's just the numbered pond (pond.stet, setup.stet). That the page keeps the head start, and counts from it, is only tested.
-- **A move is allowed exactly when the rules below say so:** whose turn it is, whose cell or beetle, the 3 seconds of a swim, the climb when walled in, and the turn that a scoop takes to settle. No swim goes more than three cells (pond.stet, game.stet).
-- **Travel times are the true cheapest.** Some route takes just the time that's given for a cell, and no route is quicker. The route that's given for a cell takes just that time. Finding the times and the route always ends, and never panics (travel.stet, routes.stet, territory.stet).
-- **A cell belongs to the team that's there strictly sooner, and is neutral exactly when they tie.** The score counts each cell once (territory.stet).
-- **No beetle can be buried.** No move changes the mud in a beetle's cell, and two beetles never share one. However the mud lies, a beetle has somewhere to swim, unless other beetles fill every cell around it (pond.stet).
-- **A team always has a move until the freeze,** even in a corner. The computer always finds one, and its search ends and never panics (crowding.stet, game.stet, opponent.stet).
-- **The opponent measures a move by the cells that actually change hands.** Each rating equals the change in its lead when the move is really made. Every rival plays one of its dozen best legal moves. No legal move gains more than the Digger's, and none of the dozen does better against the best reply than the Schemer's (search.stet, opponent.stet).
-- **The suggestions are the best scoops there are.** Each is legal and gains what it says, the best comes first, and no two share a cell. A scoop that gains something is left out only if it shares a cell with one that's as good, or the list is full of ones that are. The best swim is legal and gains what it says, and no swim gains more. Both searches end, and never panic. That swim is listed, last, exactly when it gains something and beats every scoop. So every suggestion gains something, and if any move does, one that gains the most is listed (search.stet). When the page shows the list, and its letters, are only tested.
-- **A move's gain, best reply and net are what really playing them gives.** The reply is legal, no legal reply gains more, and only turn 24 has none (judgment.stet).
-- **No legal move has a higher net than the one that's called best,** and none with the same net gains more. Whatever the reply, the best move keeps its net, and no turn missed less than nothing. That holds whether the search runs all at once or a piece at a time. Run all at once, as in the worker, it ends and never panics (judgment.stet).
-- **A team's costliest turn is its own, and the earliest of those that missed the most.** It has none exactly when it missed nothing (judgment.stet). Giving that function the right 24 turns is only tested.
+The pond:
+
+- **Mud is moved in whole scoops, and never created.** A scoop takes one from a cell to a cell that touches it, and a swim moves none. The pond always holds 123 (pond.stet, grid.stet).
+- **Travel times are the true cheapest.** The route that's given for a cell takes just that cell's time, and no route is quicker (travel.stet, routes.stet, territory.stet).
+- **A cell belongs to the team that can get there sooner, and a tie leaves it neutral.** The score counts each cell once (territory.stet).
+- **No beetle can be buried.** No move changes the mud in a beetle's cell, and two beetles never share one. A beetle always has somewhere to swim, unless other beetles fill every cell around it (pond.stet).
+- **A head start only moves mud between doorsteps.** One scoop goes from each of that team's doorsteps to the matching one of the other team's. A pair stays as it is if there's no scoop to lift, no room to pile it, or a beetle or the shore in the way. So a head start may change nothing (pond.stet).
+
+The game:
+
+- **A move is allowed exactly when the rules say so,** as they're given under "Where the brief was silent". Nobody moves out of turn or moves the other team's beetles, and no swim goes more than three cells (pond.stet, game.stet).
+- **A team always has a move until the freeze,** even in a corner (crowding.stet, game.stet).
+- **The game ends after 24 turns, and the team with more cells wins** (game.stet).
+- **Playing a save's moves again gives the same game,** from its own pond and head start. A save that isn't garbled is refused only if it has an illegal move. Going back to an earlier turn, as Undo and looking back do, is never refused (game.stet, setup.stet).
 - **"Play on from here" drops turns only after a yes in a dialog** (app.stet). Which turns go, and the number that the dialog gives, are only tested.
-- **Nobody moves the other team's beetles. The game ends after 24 turns, and is won just by the team with more cells** (game.stet).
-- **Playing a list of moves again gives just the game that they made.** That always ends, and never panics. The list is refused exactly when a move is illegal in its turn, and a save that's well formed is refused just when its list is. The first few moves of a legal game, which are what Undo and looking back play, are never refused (game.stet, setup.stet).
-- **The turns that the chart is drawn from are the game's own,** and no scoop gained more than the scoop of the game (story.stet).
+
+The rivals and the suggestions:
+
+- **A rival measures a move by the cells that actually change hands,** and always plays one of the twelve legal moves that gain the most. No move gains more than the Digger's. None of the twelve does better against the best reply than the Schemer's (search.stet, opponent.stet).
+- **Every suggestion is legal, gains something, and gains what it says.** If any move gains something, one that gains the most is listed (search.stet).
+- **The suggested scoops are the best there are, with the best first.** No two share a cell. A scoop that gains something is left out only if it shares a cell with one that's as good, or the list is full of ones that are. The best swim comes last, exactly when it gains something and beats every scoop (search.stet).
+
+Looking back:
+
+- **A move's gain, best reply and net are what really playing them gives.** No legal reply gains more than the best, and only turn 24 has none (judgment.stet).
+- **No legal move has a higher net than the one that's called best,** and none with the same net gains more. No reply can leave the best move with less than its net (judgment.stet).
+- **A team's costliest turn is the one of its own that missed the most,** or the earliest if several did. It has none exactly when it missed nothing (judgment.stet). How much a turn missed is proved never to be negative. That it's the best net less the turn's own is only tested.
+- **The chart's turns are the game's own,** and no scoop gained more than the scoop of the game (story.stet).
+
+Finding a route, the best scoops, the best swim or a rival's move always finishes, and never panics, which is Stet's word for stopping with an error. The same goes for playing a list of moves again, and for judging a turn in the worker.
 
 ### Where the proofs stop
 
-- They take as given where each cell lies, and the four costs of 1, 3, 9 and 18 seconds. They prove only that more mud is slower.
+- They don't cover the page, apart from the question before "Play on from here". Which cell a click or a key picks, which game the page hands to the rules, what it shows, and what it saves are only tested. That includes keeping a head start, and counting from it.
+- They take as given where each cell lies, and the four costs of 1, 3, 9 and 18 seconds, though they do prove that more mud is slower.
 - They take a numbered pond as it comes, and rely on Stet's own libraries.
-- They end at the functions that the page calls. Apart from the one about "Play on from here", none is about a handler, the browser's storage or what's drawn.
 
 ### Checked as it runs
 
