@@ -26,3 +26,30 @@ One bug was found. All of this was tried on the built site, in headless Chromium
 - **Input and layout.** Fifteen odd pond numbers, a drag that leaves the pond, a window too short to draw in, and the freeze, looking back and the dialog at 390 by 700 and 844 by 390.
 
 No other browser, real phone or browser crash was tried.
+
+## 2027-01-08, a second review, at f7f6f34
+
+One new bug was found. The code hasn't changed since the review above, so its bug is still open. All of this was tried on the built site, in headless Chromium.
+
+### Bug: after the browser restarts its graphics, the pond stays blank
+
+- **Input:** at 1280 by 800, start pond 1 between friends, play the scoop 35→22, and let the ripple end. Then have the browser restart its graphics process, which the DevTools protocol's `Browser.crashGpuProcess` does. The tab lives on, and the canvas gets `contextlost` and then `contextrestored`.
+- **Right answer:** the pond is drawn again, since the browser has given the canvas back and the game is still going.
+- **What it did:** the water, the mud, the beetles and the marks all vanished, and were still gone a minute later. There was no message, and the page still said "Your turn, Gold. Pick a beetle to swim, or one of your cells to dig." Clicks on the empty area, at cells 57 and 58, played and saved a swim that couldn't be seen. That move, Undo and a new game each left it blank. A reload or resizing the window brought it back, and no move was lost.
+- **How often:** in all four tries, with an accelerated canvas and without. The restart was forced here. A player would meet one when a graphics driver resets, or a phone takes back the browser's graphics memory.
+
+### For the owner to decide
+
+- **Once the save is erased, opening a second tab loses the game.** With 20 turns played in pond 7, the site's storage was cleared, and the game went on, as README.md says. Then the page was opened in a second tab, and nothing was pressed. Within 4 seconds the Digger had opened pond 1 there, and the first tab had changed to that game, with no warning and no way back. Should the open game win?
+- **On a small phone held sideways, the pond is hard to see.** At 568 by 320 it stands on end, and is 574 pixels tall, so it can never be seen whole. Looking back at 640 by 280, "2 turns to the freeze" takes four lines, and a cell is 5 pixels wide. README.md promises only 844 by 390 and 390 by 700. Do the smaller sizes matter?
+
+### What was tried, and held
+
+- **Odd games, against a separate model.** Six whole games between friends were played by mouse. They included a draw, a rout of 104 cells for each team, one with the beetles crowded in the middle, and one at random. All 144 turns' suggested gains, forecasts, scores and saves agreed, and so did the verdicts and the scoop of the game's gain. On 24 turns, so did the net, the best net and how much was missed.
+- **Walled-in beetles.** One with banks all round could climb each of the six. One in a pocket of two cells could swim only to the other, as README.md says.
+- **Storage that the browser blocks.** The page warned, and moves, Undo, the switch and a new game all worked.
+- **Input.** Escape after the focused button is disabled, a capital U, Ctrl+U, answering "Play on from here" by keyboard, the right and middle buttons, a swipe or a pinch from a cell where a move could end, and turning the phone between two taps.
+- **Screens.** At 19 sizes from 320 by 256 to 2560 by 1300, every button could be reached, and the chart picked the right turn. Also screen scales of 110%, 125% and 150%, a 24-pixel default font, and forced colors. Those hide the legend's swatches and the bar under the score, but the game can still be read.
+- **Load.** On one core, the Schemer replied in 1.7 seconds while a turn was being judged, and a whole game was judged in 3. After 144 looks back, the page had one worker and a heap of under 4 MB.
+
+No other browser or real phone was tried.
