@@ -1,8 +1,8 @@
 // In pond 1, Gold's beetles are in cells 29, 57 and 86, and Violet's in 36, 65 and 93.
-import test_tabs { css, wait }
+import test_tabs { BrowserTab, css, wait }
 import ./helpers {
-  canvas, click_cells, color_of, expect_shows, first_pond, open_pond, pixel_of, point_at_cell,
-  text_of, turns_left,
+  Pointer, beetle_at, pixel_when, press_pixel, saved_moves, score, canvas, click_cells, color_of,
+  expect_shows, first_pond, open_pond, pixel_of, point_at_cell, text_of, turns_left,
 }
 import ./rules/grid
 import ./rules/pond { scoop, swim }
@@ -131,4 +131,43 @@ test "of two fingers, only the later one makes a move" {
   expect turns_left(tab) == 24
   tab.finger_up(finger: 2)
   expect turns_left(tab) == 23
+}
+
+// This goes by where the beetles are drawn, since the shape of a nearly square canvas doesn't tell.
+fn is_drawn_on_end(tab: BrowserTab) -> Bool {
+  ways = [false, true].filter(is_on_end => [29, 57, 86, 36, 65, 93].all(cell => {
+    (x, y) = pixel_when(tab, cell, is_on_end)
+    beetle_at(tab, x, y) == if cell is 29 | 57 | 86 { :gold } else { :violet }
+  }))
+
+  expect ways.size == 1
+  ways[0]
+}
+
+// An arrow key first puts the cursor on the middle cell, 61. This is where the next one takes it.
+fn expect_arrow_reaches(tab: BrowserTab, key: Str, cell: Cell) {
+  tab.hover(css("h1"))
+  for _ in 0..2 { tab.press_in(canvas, key) }
+  expect (key, text_of(tab, ".race")) == (key, words.race(first_pond([]).survey, cell))
+  tab.press("tab")
+}
+
+test "where the canvas is nearly square, clicks, taps and the right arrow follow the picture" {
+  set_time_limit(120s)
+  tab = open_pond()
+  for (width, height) in [
+    (1024, 819), (1024, 820), (1024, 821), (960, 756), (1200, 996), (1280, 1076),
+  ] {
+    tab.resize(width, height)
+    wait(1s)
+    is_on_end = is_drawn_on_end(tab)
+    for pointer in Pointer.all {
+      for cell in [35, 22] { press_pixel(tab, pointer, pixel_when(tab, cell, is_on_end)) }
+      expect (width, height, saved_moves(tab)) == (width, height, [scoop(35, 22)])
+      expect score(tab) == "51 | 68"
+      tab.click("Undo")
+    }
+
+    expect_arrow_reaches(tab, "right", if is_on_end { 76 } else { 62 })
+  }
 }

@@ -50,10 +50,16 @@ pub fn pixels_per_cell(tab: BrowserTab) -> F64 {
 // This is worked out apart from the page's own layout, so that a slip there shows.
 pub fn pixel_of(tab: BrowserTab, cell: Cell) -> (F64, F64) {
   box = tab.bounding_box(canvas)
+  pixel_when(tab, cell, box.height > box.width)
+}
+
+// Where a cell is if the pond stands on end, or else if it lies wide.
+pub fn pixel_when(tab: BrowserTab, cell: Cell, is_on_end: Bool) -> (F64, F64) {
+  box = tab.bounding_box(canvas)
   scale = pixels_per_cell(tab)
   along = F64(grid.spots[cell].column) * 0.5 * scale
   across = F64(grid.spots[cell].row) * 0.866 * scale
-  if box.height > box.width { return (box.width / 2.0 + across, box.height / 2.0 - along) }
+  if is_on_end { return (box.width / 2.0 + across, box.height / 2.0 - along) }
   (box.width / 2.0 + along, box.height / 2.0 + across)
 }
 
@@ -82,6 +88,10 @@ pub fn owner_shown(tab: BrowserTab, cell: Cell) -> Owner {
 // Whose beetle is in a cell, if there's one. Only a shell is this bright, beside its dark seam.
 pub fn beetle_shown(tab: BrowserTab, cell: Cell) -> Owner {
   (x, y) = pixel_of(tab, cell)
+  beetle_at(tab, x, y)
+}
+
+pub fn beetle_at(tab: BrowserTab, x: F64, y: F64) -> Owner {
   for (right, down) in [(4.0, 0.0), (0.0, 4.0), (-4.0, 0.0), (0.0, -4.0)] {
     color = tab.color_at(canvas, x + right, y + down)
     if color.r > 210 and color.b < 120 { return :gold }
@@ -133,6 +143,22 @@ pub fn click_cells(tab: BrowserTab, cells: [Cell]) {
     point_at_cell(tab, cell)
     tab.pointer_down()
     tab.pointer_up()
+  }
+}
+
+pub type Pointer = mouse | finger
+
+pub fn press_pixel(tab: BrowserTab, pointer: Pointer, pixel: (F64, F64)) {
+  match pointer {
+    :mouse => {
+      tab.point_at(canvas, pixel.0, pixel.1)
+      tab.pointer_down()
+      tab.pointer_up()
+    }
+    :finger => {
+      tab.finger_down(canvas, pixel.0, pixel.1)
+      tab.finger_up()
+    }
   }
 }
 
