@@ -171,3 +171,38 @@ test "where the canvas is nearly square, clicks, taps and the right arrow follow
     expect_arrow_reaches(tab, "right", if is_on_end { 76 } else { 62 })
   }
 }
+
+fn expect_input_follows_picture(tab: BrowserTab, width: Int, height: Int, pixel_ratio: F64) {
+  tab.resize(width, height, pixel_ratio: pixel_ratio)
+  wait(500ms)
+  is_on_end = is_drawn_on_end(tab)
+  for (pointer, move) in [(Pointer.mouse, scoop(68, 67)), (Pointer.finger, swim(93, 105))] {
+    for cell in [move.from, move.to] { press_pixel(tab, pointer, pixel_when(tab, cell, is_on_end)) }
+    expect (width, height, saved_moves(tab)) == (width, height, [move])
+    tab.press("u")
+  }
+
+  expect_arrow_reaches(tab, "up", if is_on_end { 62 } else { 47 })
+  expect_arrow_reaches(tab, "right", if is_on_end { 76 } else { 62 })
+}
+
+test "input follows the picture at the heights where the pond turns on end" {
+  set_time_limit(120s)
+  tab = open_pond()
+  (width, height, pixel_ratio) = each((601, 450, 3.0), (897, 700, 1.25), (1440, 900, 1.0))
+  tab.resize(width, height, pixel_ratio: pixel_ratio)
+
+  // The canvas grows with the window, so this is the height that makes it square.
+  box = tab.bounding_box(canvas)
+  square = height + ((box.width - box.height).round().to_int() else panic("a box is finite"))
+  for near in square - 1..=square + 1 {
+    expect_input_follows_picture(tab, width, near, pixel_ratio)
+  }
+}
+
+test "input follows the picture from a small phone to a window that's too wide for a sharp canvas" {
+  set_time_limit(120s)
+  (width, height, pixel_ratio) =
+    each((320, 568, 2.0), (844, 390, 3.0), (700, 1000, 1.1), (5120, 520, 2.0))
+  expect_input_follows_picture(open_pond(), width, height, pixel_ratio)
+}

@@ -92,7 +92,8 @@ pub fn beetle_shown(tab: BrowserTab, cell: Cell) -> Owner {
 }
 
 pub fn beetle_at(tab: BrowserTab, x: F64, y: F64) -> Owner {
-  for (right, down) in [(4.0, 0.0), (0.0, 4.0), (-4.0, 0.0), (0.0, -4.0)] {
+  aside = 0.072 * pixels_per_cell(tab)
+  for (right, down) in [(aside, 0.0), (0.0, aside), (-aside, 0.0), (0.0, -aside)] {
     color = tab.color_at(canvas, x + right, y + down)
     if color.r > 210 and color.b < 120 { return :gold }
     if color.b > 210 and color.g < 180 { return :violet }
