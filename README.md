@@ -20,6 +20,7 @@ You're Gold. Violet is one of three computer rivals, or a friend at the same scr
 - **Swim:** pick one of your beetles, and then where it goes.
 - **Scoop:** pick one of your cells, and then a cell next door to pile its mud on.
 - Click twice, drag, or use the arrow keys and Enter. Each choice shows what it adds to your lead, and pointing at one shows the cells that would change hands. On a phone, tap twice, since a swipe up or down scrolls the page.
+- In any window, a press picks the cell that's drawn under it, and the arrow keys go the way that they point, whether the pond lies wide or stands on end.
 - Point at a cell to see both teams' quickest routes to it.
 - On your turn the page tries every scoop, and suggests up to three with the largest effects. If a swim gains more than the first of them, it's suggested too, after them. When no scoop gains anything, the best swim is suggested as A, if it gains something. Each also shows what the best reply gains. A switch turns them all off.
 - The two cells of the last scoop have a dashed outline while they settle.

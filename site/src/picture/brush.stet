@@ -5,16 +5,20 @@ import ../rules/grid { Cell }
 import ../rules/pond { Team }
 import ./layout { Frame, Point, center_of, corner_of }
 
+const longest_side = 8192
+
 pub type Pen = CanvasRenderingContext2D
 
 pub fn team_color(team: Team, opacity: F64 = 1.0) -> Text {
   if team == :gold { "rgb(255 203 71 / {opacity})" } else { "rgb(190 140 255 / {opacity})" }
 }
 
-// Gives the canvas a pixel for each of the screen's, and has the pen draw in the layout's units.
-pub fn fit(pen: Pen, frame: Frame, density: F64) {
-  pen.canvas.width = (frame.width * density).round().to_int_clamped(1, 8192)
-  pen.canvas.height = (frame.height * density).round().to_int_clamped(1, 8192)
+// Gives the canvas a pixel for each of the screen's, up to a limit, and has the pen draw in the
+// layout's units.
+pub fn fit(pen: Pen, frame: Frame, screen_density: F64) {
+  density = min(screen_density, F64(longest_side) / max(frame.width, frame.height))
+  pen.canvas.width = (frame.width * density).round().to_int_clamped(1, longest_side)
+  pen.canvas.height = (frame.height * density).round().to_int_clamped(1, longest_side)
   pen.scale(density, density)
   pen.translate(frame.width / 2.0, frame.height / 2.0)
   pen.rotate(frame.rotation())

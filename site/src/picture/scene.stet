@@ -30,6 +30,12 @@ pub fn easel_for(canvas: HTMLCanvasElement) -> Easel? {
   }
 }
 
+// Drawing and input both take the canvas's size from here. The browser's other measures keep
+// fractions of a pixel, which is enough to stand a nearly square pond on end.
+pub fn frame_of(canvas: HTMLCanvasElement) -> Frame {
+  Frame { width: F64(canvas.client_width), height: F64(canvas.client_height) }
+}
+
 // `seconds` is the clock for the things that never stop, such as eddies and legs.
 pub fn Easel.draw(edit self, motion: Motion, seconds: F64) {
   @fit()
@@ -45,7 +51,7 @@ pub fn Easel.draw(edit self, motion: Motion, seconds: F64) {
 
 // Follows the canvas's size on the page, and the screen's density.
 fn Easel.fit(edit self) {
-  frame = Frame { width: F64(@pen.canvas.client_width), height: F64(@pen.canvas.client_height) }
+  frame = frame_of(@pen.canvas)
   density = window.device_pixel_ratio
   if @size == (frame, density) { return }
   @size = (frame, density)

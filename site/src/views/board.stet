@@ -1,6 +1,5 @@
 // The canvas that the pond is drawn on, and played on.
 import browser
-import page
 import ../advice
 import ../hand
 import ../lookback { Side }
@@ -32,9 +31,9 @@ pub view Board() {
   ></canvas>
 }
 
-fn cell_under(event: PointerEvent) -> Cell? {
-  Frame { width: event.width, height: event.height }.cell_at(event.x, event.y)
-}
+fn pond_frame() -> Frame { scene.frame_of(document.element("canvas#pond")) }
+
+fn cell_under(event: PointerEvent) -> Cell? { pond_frame().cell_at(event.x, event.y) }
 
 fn use_key(event: KeyEvent) {
   if event.alt or event.ctrl or event.meta { return }
@@ -51,8 +50,7 @@ fn use_key(event: KeyEvent) {
 }
 
 fn move_cursor(right: Int, down: Int) {
-  box = page.rect("#pond") else return
-  frame = Frame { width: box.width, height: box.height }
+  frame = pond_frame()
   hand.point_at(hand.inspected.map(cell => frame.step(cell, right, down)) else grid.middle)
 }
 
