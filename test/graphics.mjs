@@ -87,3 +87,41 @@ await withBrowser(async (browser) => {
   await restartGraphics(browser, tab);
   assert.deepEqual(await look(tab), past, "a second restart changed the page, looking back");
 });
+
+// Wipes each canvas whose bit is set, and gives them back a frame apart.
+function wipe(tab, bits) {
+  return tab.run(async (chosen) => {
+    const wiped = [...pens].filter((_, at) => (chosen >> at) & 1);
+    for (const pen of wiped) pen.canvas.dispatchEvent(new Event("contextlost"));
+    for (const pen of wiped) {
+      pen.reset();
+      pen.canvas.dispatchEvent(new Event("contextrestored"));
+      await new Promise(requestAnimationFrame);
+    }
+  }, bits);
+}
+
+// Whichever canvases are wiped, and whenever, a game looks just as it would have. That includes the
+// next move, since a layer that's seldom used may not be missed until then.
+await withBrowser(async (browser) => {
+  const tab = await openPond(browser);
+
+  async function playThrough(bits) {
+    await tab.visit();
+    const seen = [];
+    for (const step of [() => clickCells(tab, [35]), () => clickCells(tab, [22]), () => lookBackAt(tab, 1)]) {
+      await step();
+      seen.push(await look(tab));
+      await wipe(tab, bits);
+      seen.push(await look(tab));
+    }
+
+    return seen;
+  }
+
+  const unharmed = await playThrough(0);
+  const count = await tab.run(() => pens.size);
+  for (let bits = 1; bits < 2 ** count; bits++) {
+    assert.deepEqual(await playThrough(bits), unharmed, `wiping canvases ${bits.toString(2)} changed the page`);
+  }
+});
