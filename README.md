@@ -6,7 +6,7 @@ It's written in Stet, whose pages are experimental, and has only been tried in C
 
     stet run --watch    # serves it at http://127.0.0.1:8080
     stet prove          # proves the claims
-    stet test           # runs the tests
+    stet test           # runs the tests, and with --scripts those in test/ too
     stet release        # writes the site to site/dist
 
 ## An open question for the owner
@@ -25,6 +25,7 @@ You're Gold. Violet is one of three computer rivals, or a friend at the same scr
 - On your turn the page tries every scoop, and suggests up to three with the largest effects. If a swim gains more than the first of them, it's suggested too, after them. When no scoop gains anything, the best swim is suggested as A, if it gains something. Each also shows what the best reply gains. A switch turns them all off.
 - The two cells of the last scoop have a dashed outline while they settle.
 - Point at a bar of the chart, or Tab to it and use the arrow keys, to read the lead after that turn.
+- If the browser restarts its graphics, the picture returns by itself within a second of their being back. The game, a half-made move and the turn on show stay as they were.
 - The new-game dialog says when it will replace a game under way, which is one that has a move and hasn't frozen. It asks nothing more.
 - At 844 by 390 and 390 by 700, the score, the whole pond and the prompt fit without scrolling, and so do the buttons for looking back. In the new-game dialog, the warning, Cancel and "Dive in" stay in sight, even if the choices scroll.
 
@@ -113,6 +114,7 @@ Finding a route, the best scoops, the best swim or a rival's move always finishe
 - That a game with no head start is saved as it was before there were any, and that such a save opens.
 - That the Dabbler uses all of its dozen moves, that each rival outscores the one below it in a short match, and that the page gives each rival its own skill.
 - All that the page shows and does. Page tests read back the score, the lists and the chart, and from the canvas each cell's mud, the water's owner, the beetles, a preview's cells, which way each arrow points, and the letters and numbers on the tags. They read those from the pixels (reading.tests). That works with DejaVu Sans and Liberation Sans, but an unusual system font could confuse them.
+- That the picture is the same, pixel for pixel, two frames after the browser's graphics are back, or after any of its canvases is wiped (test/graphics.mjs).
 - The mouse, touch and keys, how far Undo goes back, reloads, two tabs, and saves that are damaged or can't be written. A browser has no lock on its storage, so if two tabs save within a few milliseconds, one move can still be lost.
 - That looking back shows the right turn's position and judgment, returns to the game when it should, and leaves the game and its save alone.
 - That the turn on show is judged first, and that the page judges it the same, a piece at a time, if the worker fails or takes over 3 seconds. A whole game takes about 2 seconds in the worker, and about 30 that way.

@@ -12,22 +12,30 @@ import ./shore
 import ./surface
 import ./territories
 
+// How often a canvas has come back blank, as each does after the browser restarts its graphics.
+var wipes = 0
+
 // The lower layers take thousands of strokes and seldom change, so each is kept on a canvas of its
 // own. `backdrop` has the shore, and `ground` adds the territories, the mud and the ice.
 pub type Easel {
   pub readonly pen: Pen,
   backdrop: Pen,
   ground: Pen,
-  size: (Frame, F64)? = none,
+  fitted_for: (Frame, F64, Int)? = none,
   ground_shows: Motion? = none,
 }
 
 pub fn easel_for(canvas: HTMLCanvasElement) -> Easel? {
   Easel {
-    pen: try canvas.get_context("2d"),
-    backdrop: try document.create_element("canvas").get_context("2d"),
-    ground: try document.create_element("canvas").get_context("2d"),
+    pen: try pen_for(canvas),
+    backdrop: try pen_for(document.create_element("canvas")),
+    ground: try pen_for(document.create_element("canvas")),
   }
+}
+
+fn pen_for(canvas: HTMLCanvasElement) -> Pen? {
+  canvas.on_contextrestored(_ => @wipes += 1)
+  canvas.get_context("2d")
 }
 
 // Drawing and input both take the canvas's size from here. The browser's other measures keep
@@ -49,12 +57,13 @@ pub fn Easel.draw(edit self, motion: Motion, seconds: F64) {
   }
 }
 
-// Follows the canvas's size on the page, and the screen's density.
+// Starts every layer afresh when the canvas's size or the screen's density changes, or after a
+// wipe.
 fn Easel.fit(edit self) {
   frame = frame_of(@pen.canvas)
   density = window.device_pixel_ratio
-  if @size == (frame, density) { return }
-  @size = (frame, density)
+  if @fitted_for == (frame, density, scene.wipes) { return }
+  @fitted_for = (frame, density, scene.wipes)
   for layer in [@pen, @backdrop, @ground] { brush.fit(layer, frame, density) }
   shore.draw(@backdrop)
   @ground_shows = none
