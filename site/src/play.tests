@@ -339,3 +339,32 @@ test "a save from before there were head starts opens with none, and no warning"
   expect score(tab) == "51 | 68" and text_of(tab, ".matchup") == "Pond 1 · A friend plays Violet"
   expect tab.count(css(".toast")) == 0 and tab.stored(:local, "game") == text
 }
+
+test "a second tab opens on the game that's under way, though its save was erased or spoiled" {
+  set_time_limit(120s)
+  (first, text, is_heard) = (open_page(), each(none, some("mud")), each(false, true))
+  start_game(first, "A friend", 2, head_start: "Violet")
+  click_cells(first, [105, 91])
+  first.store(:local, "game", text, is_heard: is_heard)
+  second = open_page()
+  wait(6s)
+  for tab in [first, second] {
+    expect text_of(tab, ".matchup") == "Pond 2 · Violet's head start · A friend plays Violet"
+    expect score(tab) == "44 | 75" and turns_left(tab) == 23 and tab.count(css(".toast")) == 0
+  }
+
+  click_cells(second, [18, 7])
+  expect score(first) == "48 | 70" and score(second) == "48 | 70"
+}
+
+test "with no other tab open, a spoiled save is still reported, set aside and replaced by pond 1" {
+  closed = open_page()
+  start_game(closed, "A friend", 2)
+  closed.store(:local, "game", "mud", is_heard: false)
+  closed.close()
+  tab = open_page()
+  wait(3s)
+  expect tab.is_visible("The saved game couldn't be read, so this is a new one.")
+  expect tab.stored(:local, "game.unread") == "mud"
+  expect text_of(tab, ".matchup") == "Pond 1 · The Digger plays Violet" and turns_left(tab) == 23
+}
