@@ -8,6 +8,7 @@ import ./rules/game { paddling }
 import ./rules/opponent { Skill }
 import ./rules/pond { scoop, swim }
 import ./rules/ponds
+import ./words
 
 with test_tabs
 
@@ -367,4 +368,111 @@ test "with no other tab open, a spoiled save is still reported, set aside and re
   expect tab.is_visible("The saved game couldn't be read, so this is a new one.")
   expect tab.stored(:local, "game.unread") == "mud"
   expect text_of(tab, ".matchup") == "Pond 1 · The Digger plays Violet" and turns_left(tab) == 23
+}
+
+type Deed = move | undo | new_game | new_default_game
+type Mishap = erased | spoiled | erased_unheard | spoiled_unheard
+
+// What the game is after a person's deed, once the computer has had its turn.
+fn perform(tab: BrowserTab, deed: Deed, before: Saved) -> Saved {
+  var after = copy before
+  match deed {
+    :move => {
+      move = before.resume().legal_moves()[0]
+      click_cells(tab, [move.from, move.to])
+      after.moves.push(move)
+    }
+    :undo => {
+      tab.press("u")
+      taken_back = if before.settings.rival == :friend { 1 } else { 2 }
+      if before.moves.size >= taken_back { after.moves.truncate(before.moves.size - taken_back) }
+    }
+    :new_game => {
+      start_game(tab, "A friend", 2, head_start: "Violet")
+      after = Saved { settings: violet_ahead }
+    }
+    :new_default_game => {
+      start_game(tab, "The Digger", 1, head_start: "None")
+      after = Saved {}
+    }
+  }
+
+  if after.settings.rival == :digger and after.moves.size % 2 == 0 {
+    after.moves = after_reply(after.resume(), :digger).moves
+  }
+
+  after
+}
+
+fn expect_playing(tab: BrowserTab, game: Saved) {
+  survey = game.resume().survey
+  expect text_of(tab, ".matchup") == words.matchup(game.settings)
+  expect turns_left(tab) == 24 - game.moves.size
+  expect score(tab) == "{survey.held_by(:gold)} | {survey.held_by(:violet)}"
+}
+
+fn suffer(tab: BrowserTab, mishap: Mishap) {
+  text: Text? = if mishap is :erased | :erased_unheard { none } else { "mud" }
+  tab.store(:local, "game", text, is_heard: mishap is :erased | :spoiled)
+}
+
+test "whatever befalls the save, opening a tab changes no game, and a person changes every tab's" {
+  set_time_limit(120s)
+  mishap = each(Mishap.all)
+  var game = Saved { moves: paddling(5) }, older = open_page()
+  resume(older, game)
+
+  // Each tab opens on a lost save, and later has the only copy of the game.
+  for deed in [Deed.move, :new_default_game, :move, :undo, :new_game] {
+    suffer(older, mishap)
+    newer = open_page()
+    wait(3s)
+    for tab in [older, newer] { expect_playing(tab, game) }
+
+    game = perform(newer, deed, game)
+    wait(2s)
+    for tab in [older, newer] { expect_playing(tab, game) }
+    expect newer.count(css(".toast")) == 0
+    older.close()
+    older = newer
+  }
+}
+
+test "opening tabs leaves each open tab its own game, even if one of those had fallen behind" {
+  set_time_limit(120s)
+  mishap = each(Mishap.all)
+  (behind, ahead) = (open_page(), open_page())
+  games = [3, 8].map(count => Saved { settings: Setup { rival: :friend }, moves: paddling(count) })
+  resume(behind, games[0])
+  resume(ahead, games[1])
+  suffer(ahead, mishap)
+  (third, fourth) = (open_page(), open_page())
+  wait(3s)
+  expect_playing(behind, games[0])
+  expect_playing(ahead, games[1])
+
+  // Nothing says which of the two is the later, until a person moves in one.
+  expect [third, fourth].all(tab => turns_left(tab) is 21 | 16)
+  game = perform(ahead, :move, games[1])
+  for tab in [behind, ahead, third, fourth] { expect_playing(tab, game) }
+}
+
+test "opening a tab doesn't replace moves that couldn't be saved, though its computer can save" {
+  first = open_page()
+  resume(first, Saved { moves: paddling(5) })
+  click_cells(first, [57, 56])
+  first.set_storage_full(true)
+  game = perform(first, :new_game, Saved {})
+  first.set_storage_full(false)
+  _ = open_page()
+  wait(3s)
+  expect saved_moves(first).size == 7
+  expect_playing(first, game)
+}
+
+test "a tab that hears of the loss saves its game at once, in case it's asleep when another opens" {
+  tab = open_page()
+  resume_pond(tab, paddling(5))
+  suffer(tab, each(Mishap.erased, Mishap.spoiled))
+  expect tab.stored(:local, "game") is not none and saved_moves(tab) == paddling(5)
 }
