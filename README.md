@@ -32,8 +32,10 @@ You're Gold. Violet is one of three computer rivals, or a friend at the same scr
 The game is saved in the browser, and tabs share it.
 
 - A tab that has missed another's moves catches up at its next move or Undo, and drops that one. A new game replaces whatever is saved.
-- If the page opens on a save that's garbled or has an illegal move, it says so and starts pond 1. The save is kept in the browser's storage as `game.unread`.
-- If the save is erased or spoiled while the page is open, the game goes on, and its next move saves it again.
+- Opening a tab never replaces a game that's open in another tab that's awake. If the save is erased or spoiled, the open game goes on, and is saved again as soon as its tab finds out. A tab that opens meanwhile tells it, and opens on that game without waiting for a move. They use the key `game.lost` for that.
+- A tab that was asleep throughout can't know what happened. The new tab then starts pond 1, and the sleeper may catch up with that and lose its game.
+- If two open tabs have different games when the save is lost, each keeps its own until a person changes either.
+- If the page opens on a save that's garbled or has an illegal move, and no other tab puts it right within a second, it says so and starts pond 1. The save is kept in the browser's storage as `game.unread`.
 - A browser that crashes can lose the last moves. The owner accepts that limit.
 
 ## A head start
@@ -115,7 +117,7 @@ Finding a route, the best scoops, the best swim or a rival's move always finishe
 - That the Dabbler uses all of its dozen moves, that each rival outscores the one below it in a short match, and that the page gives each rival its own skill.
 - All that the page shows and does. Page tests read back the score, the lists and the chart, and from the canvas each cell's mud, the water's owner, the beetles, a preview's cells, which way each arrow points, and the letters and numbers on the tags. They read those from the pixels (reading.tests). That works with DejaVu Sans and Liberation Sans, but an unusual system font could confuse them.
 - That the picture is the same, pixel for pixel, two frames after the browser's graphics are back, or after any of its canvases is wiped (test/graphics.mjs).
-- The mouse, touch and keys, how far Undo goes back, reloads, two tabs, and saves that are damaged or can't be written. A browser has no lock on its storage, so if two tabs save within a few milliseconds, one move can still be lost.
+- The mouse, touch and keys, how far Undo goes back, reloads, several tabs, and saves that are erased, damaged or can't be written. That includes a tab that's too busy to answer a new one (test/tabs.mjs). A browser has no lock on its storage, so if two tabs save within a few milliseconds, one move can still be lost.
 - That looking back shows the right turn's position and judgment, returns to the game when it should, and leaves the game and its save alone.
 - That the turn on show is judged first, and that the page judges it the same, a piece at a time, if the worker fails or takes over 3 seconds. A whole game takes about 2 seconds in the worker, and about 30 that way.
 - That the computer makes the same move on the page itself, if its worker fails or takes over 3 seconds. The tests fake the worker for that.
@@ -130,6 +132,6 @@ Finding a route, the best scoops, the best swim or a rival's move always finishe
 
 ## The code
 
-In site/src, rules/ is the game, and has no vars or views. picture/ draws on the canvas, and views/ has the markup. The state is in play.stet (the game, and which turn is on show), hand.stet (a move that's half made), advice.stet (the suggestions) and lookback.stet (the judgments). thinker.stet runs the computer's search in a worker, and judge.stet weighs and judges moves in one.
+In site/src, rules/ is the game, and has no vars or views. picture/ draws on the canvas, and views/ has the markup. The state is in play.stet (the game, and which turn is on show), hand.stet (a move that's half made), advice.stet (the suggestions) and lookback.stet (the judgments). alarm.stet tells other tabs of a lost save, thinker.stet runs the computer's search in a worker, and judge.stet weighs and judges moves in one.
 
 The page uses Stet's look, dialog, shortcuts, toasts and list_keys. It leaves widgets/tooltips on the chart, where each bar would need its own stop for Tab. It also leaves extra/undo, whose history lasts only until a reload. Here the saved game is its list of moves, so Undo plays a shorter list.

@@ -1,6 +1,7 @@
 // The game that's being played, and the computer's turns in it.
 import storage
 import widgets/toasts
+import ./alarm
 import ./rules/game { Game }
 import ./rules/grid
 import ./rules/pond { Move, Team }
@@ -11,12 +12,22 @@ import ./thinker
 // The computer lets the last move's ripple spread before it makes its own.
 const pause_before_reply = 1500ms
 
+// A tab that opens on a spoiled save gives the others this long to put it right, before it says so.
+const pause_before_report = 1s
+
 // The slot keeps a copy of a save that it can't read, as "game.unread".
 live saved =
   storage.slot("game", Saved {}, from_text: setup.read_save, on.outside_change: follow_other_tab())
 
+live is_save_lost = @saved.found is none or @saved.is_unreadable
+
+// A tab isn't always told that the save has gone, so it looks when another raises the alarm.
+live alarms = storage.watch(alarm.key, on.outside_change: @saved.read_again())
+
 pub var settings = @saved.value.settings
 pub var current = @saved.value.resume()
+
+live own_game = saved_after(@current.moves.size)
 
 // This counts the changes to the game, so that what was begun before one can be dropped.
 pub var version = 0
@@ -60,30 +71,38 @@ pub fn look_at(turn: Int) {
 pub fn stop_looking_back() { @past_turn = none }
 
 pub fn start(chosen: Setup) {
+  alarm.call_off()
   @settings = chosen
   show(Game(chosen.starting_pond()))
 }
 
 // Makes a person's move.
 pub fn make(move: Move) {
-  if @can_move and @current.allows(move) { go_on_to(@current.after(move)) }
+  if @can_move and @current.allows(move) { choose(@current.after(move)) }
 }
 
 pub fn undo() {
-  if @can_undo and @persons_last_turn is some(kept) { go_on_to(saved_after(kept).resume()) }
+  if @can_undo and @persons_last_turn is some(kept) { choose(saved_after(kept).resume()) }
 }
 
 // Drops the turn on show, and all later ones.
 pub fn play_on() {
-  if @can_play_on { go_on_to(@shown) }
+  if @can_play_on { choose(@shown) }
+}
+
+// What a person chooses is every tab's game, even after an alarm.
+fn choose(take next: Game) {
+  alarm.call_off()
+  go_on_to(next)
 }
 
 // A tab that was asleep may have missed another's saves. What it worked out from the older game is
 // then dropped, and it catches up instead.
 fn go_on_to(take next: Game) {
-  known = copy @saved.value
+  (known, is_keeping) = (copy @saved.value, is_keeping_game())
   @saved.read_again()
-  if @saved.found is none or @saved.value == known { show(next) } else { follow_other_tab() }
+  is_up_to_date = @saved.found is none or @saved.value == known
+  if is_up_to_date or is_keeping { show(next) } else { follow_other_tab() }
 }
 
 fn show(take next: Game) {
@@ -92,9 +111,17 @@ fn show(take next: Game) {
 }
 
 // If the save has been erased or spoiled, this tab's game may be the only copy, so it stays.
+fn is_keeping_game() -> Bool { alarm.is_raised() and not @own_game.is_untouched() }
+
 fn follow_other_tab() {
   latest = @saved.found else return
-  take_up(latest.settings, latest.resume())
+  if not is_keeping_game() {
+    alarm.dismiss()
+    take_up(latest.settings, latest.resume())
+  } else if latest.is_untouched() {
+    // A new tab began afresh before this one could answer it.
+    @saved.set(@own_game)
+  }
 }
 
 fn take_up(take chosen: Setup, take next: Game) {
@@ -107,7 +134,19 @@ fn take_up(take chosen: Setup, take next: Game) {
   @version += 1
 }
 
-task report_unreadable_save {
+// A tab that has a game saves it again. One that opened with none waits for another to do that.
+task mend_lost_save {
+  run while @is_save_lost
+
+  alarm.raise()
+  if @own_game != Saved {} {
+    // The slot only replaces a spoiled save, and keeps its copy, when it's given a different value.
+    if @saved.is_unreadable { @saved.set(Saved {}) }
+    @saved.set(@own_game)
+    return
+  }
+
+  await sleep(pause_before_report)
   if not @saved.is_unreadable { return }
   toasts.show(
     "The saved game couldn't be read, so this is a new one.",
@@ -121,7 +160,7 @@ task reply {
   restart on @version
 
   skill = @settings.rival.skill else panic("every rival but a friend has a skill")
-  (position, game) = (@current, Saved { settings: @settings, moves: @current.moves })
+  (position, game) = (@current, @own_game)
   await sleep(pause_before_reply)
   go_on_to(position.after(await thinker.reply_to(game, skill)))
 }

@@ -347,8 +347,10 @@ test "a second tab opens on the game that's under way, though its save was erase
   start_game(first, "A friend", 2, head_start: "Violet")
   click_cells(first, [105, 91])
   first.store(:local, "game", text, is_heard: is_heard)
+  first.hide()
   second = open_page()
   wait(6s)
+  first.show()
   for tab in [first, second] {
     expect text_of(tab, ".matchup") == "Pond 2 · Violet's head start · A friend plays Violet"
     expect score(tab) == "44 | 75" and turns_left(tab) == 23 and tab.count(css(".toast")) == 0
@@ -444,7 +446,9 @@ test "opening tabs leaves each open tab its own game, even if one of those had f
   (behind, ahead) = (open_page(), open_page())
   games = [3, 8].map(count => Saved { settings: Setup { rival: :friend }, moves: paddling(count) })
   resume(behind, games[0])
-  resume(ahead, games[1])
+  save_unheard(behind, games[1])
+  ahead.reload()
+  expect turns_left(behind) == 21 and turns_left(ahead) == 16
   suffer(ahead, mishap)
   (third, fourth) = (open_page(), open_page())
   wait(3s)
@@ -475,4 +479,15 @@ test "a tab that hears of the loss saves its game at once, in case it's asleep w
   resume_pond(tab, paddling(5))
   suffer(tab, each(Mishap.erased, Mishap.spoiled))
   expect tab.stored(:local, "game") is not none and saved_moves(tab) == paddling(5)
+}
+
+test "after the save was lost, the computer still replies if another tab's has just got there first" {
+  tab = open_page()
+  resume(tab, Saved { moves: paddling(5) })
+  click_cells(tab, [57, 56])
+  suffer(tab, :erased)
+  replied = Saved { moves: after_reply(first_pond(paddling(6)), :digger).moves }
+  save_unheard(tab, replied)
+  wait(3s)
+  expect_playing(tab, replied)
 }
