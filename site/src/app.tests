@@ -1,8 +1,8 @@
 import json
-import test_tabs { BoundingBox, BrowserTab, css, wait }
+import test_tabs { BoundingBox, BrowserTab, css, open_blank_tab, wait }
 import ./helpers {
-  canvas, click_cells, color_of, expect_shows, first_pond, open_page, open_pond, pixels_per_cell,
-  point_at_cell, resume_pond, text_of, turns_left,
+  pixel_of, press_pixel, score, canvas, click_cells, color_of, expect_shows, first_pond, open_page,
+  open_pond, pixels_per_cell, point_at_cell, resume_pond, text_of, turns_left,
 }
 import ./rules/game { paddling }
 import ./rules/judgment { the_game }
@@ -204,7 +204,13 @@ test "the chart's numbers stand under their turns, and its scale measures the ba
 }
 
 // Nothing here scrolls, so this is what a person would see.
-fn expect_in_sight(tab: BrowserTab, selectors: [Str], width: Int, height: Int) {
+fn expect_in_sight(
+  tab: BrowserTab,
+  selectors: [Str],
+  width: Int,
+  height: Int,
+  least_cell: F64 = 22.0,
+) {
   for selector in selectors {
     boxes = tab.bounding_boxes(css(selector))
     is_inside = boxes.all(
@@ -218,7 +224,7 @@ fn expect_in_sight(tab: BrowserTab, selectors: [Str], width: Int, height: Int) {
 
   // The pond is big enough to play on, and lies the same way as the window.
   pond = tab.bounding_box(canvas)
-  expect pixels_per_cell(tab) > 22.0 and (pond.height > pond.width) == (height > width)
+  expect pixels_per_cell(tab) > least_cell and (pond.height > pond.width) == (height > width)
   expect not tab.overflows_horizontally(css("html"))
 }
 
@@ -246,4 +252,34 @@ test "on a phone, either way up, the score, the pond, the prompt and the steps n
   tab.tap(css(".best-scoop button"))
   wait(1s)
   expect_in_sight(tab, looking_back, width, height)
+}
+
+fn open_phone(has_touch_screen: Bool) -> BrowserTab {
+  tab = open_blank_tab()
+  if has_touch_screen { tab.add_touch_screen() }
+  tab.set_frame_rate(2)
+  tab.visit("/")
+  tab
+}
+
+test "on a small phone held sideways, a game can be seen, played and looked back at" {
+  set_time_limit(120s)
+  tab = open_phone(each(true, false))
+  for (width, height) in [(568, 320), (568, 280), (640, 280), (667, 331), (932, 430)] {
+    tab.resize(width, height)
+    resume_pond(tab, [])
+    expect_in_sight(tab, [".score", "#pond", ".prompt"], width, height, least_cell: 16.0)
+    for cell in [35, 22, 57, 58] { press_pixel(tab, :finger, pixel_of(tab, cell)) }
+    expect score(tab) == "57 | 61"
+    expect_in_sight(tab, [".score", "#pond", ".prompt"], width, height, least_cell: 16.0)
+
+    tab.tap(css(".chart .column:nth-of-type(2)"))
+    wait(1s)
+    expect score(tab) == "51 | 68"
+    looking_back: List<Str> = [".score", "#pond", ".prompt", ".steps button"]
+    expect_in_sight(tab, looking_back, width, height, least_cell: 12.0)
+
+    for button in ["Back to the game", "Undo", "New game", "Cancel"] { tab.tap(button) }
+    expect turns_left(tab) == 23
+  }
 }
