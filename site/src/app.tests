@@ -1,8 +1,8 @@
 import json
 import test_tabs { BoundingBox, BrowserTab, css, open_blank_tab, wait }
 import ./helpers {
-  pixel_of, press_pixel, score, canvas, click_cells, color_of, expect_shows, first_pond, open_page,
-  open_pond, pixels_per_cell, point_at_cell, resume_pond, text_of, turns_left,
+  canvas, click_cells, color_of, expect_shows, first_pond, look_back_at, open_page, open_pond,
+  pixel_of, pixels_per_cell, point_at_cell, press_pixel, resume_pond, score, text_of, turns_left,
 }
 import ./rules/game { paddling }
 import ./rules/judgment { the_game }
@@ -281,5 +281,52 @@ test "on a small phone held sideways, a game can be seen, played and looked back
 
     for button in ["Back to the game", "Undo", "New game", "Cancel"] { tab.tap(button) }
     expect turns_left(tab) == 23
+  }
+}
+
+// The narrowest, the widest, the shortest, the tallest, and both sides of each step in style.css.
+const sideways_widths = [568, 576, 577, 640, 760, 831, 832, 932]
+const sideways_heights = [280, 336, 337, 430]
+
+type Phase = playing | looking_back | frozen
+
+test "on any phone held sideways, the whole stage is in sight, and the pond is big enough" {
+  set_time_limit(120s)
+  (tab, phase) = (open_phone(each(true, false)), each(Phase.all))
+
+  // The longest news follows a scoop, and the longest prompt is Violet's.
+  resume_pond(
+    tab,
+    paddling(if phase == :playing { 0 } else { 22 }) + [scoop(68, 67), scoop(87, 73)],
+  )
+  if phase == :looking_back { look_back_at(tab, 12) }
+  var parts: List<Str> = [".score *", "#pond", ".caption p"]
+  if phase != :playing { parts.push(".stage button") }
+  for width in sideways_widths {
+    for height in sideways_heights {
+      tab.resize(width, height)
+      expect_in_sight(
+        tab,
+        parts,
+        width,
+        height,
+        least_cell: if phase == :looking_back { 12.0 } else { 16.0 },
+      )
+      boxes = tab.bounding_boxes(css(".tally, .countdown, #pond, .news, .stage button, .notes"))
+      pond = tab.bounding_box(canvas)
+      expect (width, height, boxes.count(box => box.overlaps(pond))) == (width, height, 1)
+
+      // No line of the countdown's is under 13 pixels tall, so three would take more than this.
+      expect (width, height, tab.bounding_box(css(".countdown")).height < 39.0)
+        == (width, height, true)
+    }
+  }
+}
+
+test "at 844 by 390, 390 by 700 and 1280 by 800, the pond keeps its size" {
+  tab = open_pond()
+  for (width, height, least_cell) in [(844, 390, 26.78), (390, 700, 29.39), (1280, 800, 55.52)] {
+    tab.resize(width, height)
+    expect (width, pixels_per_cell(tab) >= least_cell) == (width, true)
   }
 }

@@ -1,8 +1,8 @@
 // In pond 1, Gold's beetles are in cells 29, 57 and 86, and Violet's in 36, 65 and 93.
 import test_tabs { BrowserTab, css, wait }
 import ./helpers {
-  Pointer, beetle_at, pixel_when, press_pixel, saved_moves, score, canvas, click_cells, color_of,
-  expect_shows, first_pond, open_pond, pixel_of, point_at_cell, text_of, turns_left,
+  Pointer, beetle_at, canvas, click_cells, color_of, expect_shows, first_pond, open_pond, pixel_of,
+  pixel_when, point_at_cell, press_pixel, saved_moves, score, text_of, turns_left,
 }
 import ./rules/grid
 import ./rules/pond { scoop, swim }
