@@ -27,7 +27,12 @@ You're Gold. Violet is one of three computer rivals, or a friend at the same scr
 - Point at a bar of the chart, or Tab to it and use the arrow keys, to read the lead after that turn.
 - If the browser restarts its graphics, the picture returns by itself within a second of their being back. The game, a half-made move and the turn on show stay as they were.
 - The new-game dialog says when it will replace a game under way, which is one that has a move and hasn't frozen. It asks nothing more.
-- At 844 by 390 and 390 by 700, the score, the whole pond and the prompt fit without scrolling, and so do the buttons for looking back. In the new-game dialog, the warning, Cancel and "Dive in" stay in sight, even if the choices scroll.
+
+These window sizes are promised, at the browser's usual text size:
+
+- **Any from 568 to 932 wide and 280 to 430 tall,** which is a phone held sideways. The pond lies wide. It, the score and the prompt fit without scrolling, and so do the buttons for looking back. A cell is at least 16 pixels wide, or 12 while looking back, and the countdown and the neutral count take two lines at most. All else may scroll, but can be reached. In the shortest, the prompt alone gives the verdict, beside "Play again".
+- **390 by 700 and 1280 by 800.** The score, the whole pond, the prompt and the buttons for looking back fit without scrolling.
+- In the new-game dialog, the warning, Cancel and "Dive in" stay in sight, even if the choices scroll.
 
 The game is saved in the browser, and tabs share it.
 
@@ -116,6 +121,7 @@ Finding a route, the best scoops, the best swim or a rival's move always finishe
 - That a game with no head start is saved as it was before there were any, and that such a save opens.
 - That the Dabbler uses all of its dozen moves, that each rival outscores the one below it in a short match, and that the page gives each rival its own skill.
 - All that the page shows and does. Page tests read back the score, the lists and the chart, and from the canvas each cell's mud, the water's owner, the beetles, a preview's cells, which way each arrow points, and the letters and numbers on the tags. They read those from the pixels (reading.tests). That works with DejaVu Sans and Liberation Sans, but an unusual system font could confuse them.
+- The promised window sizes. Sideways phones are tried at 32 sizes, which include the four extremes.
 - That the picture is the same, pixel for pixel, two frames after the browser's graphics are back, or after any of its canvases is wiped (test/graphics.mjs).
 - The mouse, touch and keys, how far Undo goes back, reloads, several tabs, and saves that are erased, damaged or can't be written. That includes a tab that's too busy to answer a new one (test/tabs.mjs). A browser has no lock on its storage, so if two tabs save within a few milliseconds, one move can still be lost.
 - That looking back shows the right turn's position and judgment, returns to the game when it should, and leaves the game and its save alone.

@@ -52,7 +52,7 @@ body { background: var(--night) }
 .tally { display: flex; align-items: center; gap: 0.7rem; padding: 0.6rem 1.25rem; color: var(--team) }
 .tally.violet { flex-direction: row-reverse }
 .tally strong { font: 700 2.4rem / 1 var(--font-heading); font-variant-numeric: lining-nums }
-.tally span { padding: 0.15rem 0.7rem; border-radius: 1rem; font-weight: 600; transition: all 0.3s }
+.tally span { padding: 0.15rem 0.7rem; border-radius: 1rem; font-weight: 600; transition: background 0.3s, color 0.3s }
 .tally.to-move span { background: var(--team); color: var(--night) }
 .countdown { display: grid; text-align: center; color: var(--ice) }
 
@@ -214,8 +214,8 @@ body { background: var(--night) }
 }
 
 /* A short window, such as a phone on its side, keeps the notes beside the pond. */
-@media (max-height: 32rem) and (width > 36rem) {
-  .game { grid-template-columns: minmax(0, 1fr) clamp(19rem, 40vw, 21rem); min-height: 0 }
+@media (max-height: 32rem) and (width >= 35.5rem) {
+  .game { grid-template-columns: minmax(21rem, 1fr) minmax(0, clamp(19rem, 40vw, 21rem)); min-height: 0 }
   .masthead { padding: 0.5rem 0.75rem 0 }
   .masthead h1 { margin: 0; font-size: 1.15rem }
   .masthead p, .news { font-size: 0.75rem }
@@ -223,11 +223,12 @@ body { background: var(--night) }
   .controls { position: static }
   .tally { padding: 0.2rem 0.75rem }
   .tally strong { font-size: 1.6rem }
-  .countdown { display: flex; align-items: baseline; gap: 0.6rem }
+  .countdown { display: flex; flex-wrap: wrap; justify-content: center; align-items: baseline; column-gap: 0.6rem; line-height: 1.15; white-space: nowrap }
   .caption { height: 3.25rem }
-  .prompt { font-size: 0.875rem }
-  .steps { padding-block: 0.2rem }
-  .steps h2 { font-size: 1rem }
+  .prompt, .countdown strong { font-size: 0.875rem }
+  .steps { flex-wrap: nowrap; padding-block: 0.1rem }
+  .steps h2 { font-size: 1rem; line-height: 1.15 }
+  .steps .row { flex: none }
   .verdict { margin-block: 0.2rem; padding-block: 0.2rem }
 
   /* The choices stand side by side here, so that all can be seen at once. */
@@ -236,7 +237,41 @@ body { background: var(--night) }
   .rivals { grid-row: span 2 }
 }
 
-@media (max-width: 56rem) and (height > 32rem), (max-width: 36rem) {
+/* In a narrower one, the words and the notes close up to leave the pond its room. */
+@media (max-height: 32rem) and (35.5rem <= width < 52rem) {
+  .tally { gap: 0.15rem; padding-inline: 0.3rem }
+  .tally strong { font-size: 1.25rem }
+  .tally span { padding: 0.1rem 0.35rem }
+  .countdown { display: grid }
+  .tally span, .countdown :is(strong, small), .steps h2 { font-size: 0.75rem }
+  .caption { height: 3.5rem; padding-inline: 0.4rem }
+  .news, .prompt { line-height: 1.1 }
+  .prompt, .steps button { font-size: 0.8125rem }
+  .steps { column-gap: 0.4rem; padding-inline: 0.4rem }
+  .steps button { padding-inline: 0.5rem }
+
+  .masthead, .notes { padding-inline: 0.4rem }
+  .masthead h1, .notes h2 { font-size: 0.95rem }
+  #panel { min-height: 15rem }
+  .chart header { display: block }
+  :is(.found, .moves) button { gap: 0.4rem; padding-inline: 0.4rem; font-size: 0.8125rem; line-height: 1.1; white-space: normal }
+  :is(.found, .moves) strong { flex: none; font-size: 0.875rem }
+  :is(.found, .moves) small { font-size: 0.75rem }
+}
+
+/* On a phone the canvas stays wider than it's tall, so that the pond lies wide. */
+@media (max-height: 27rem) and (width >= 35.5rem) {
+  #pond { max-height: 50vw; margin-block: auto }
+}
+
+/* Here the verdict has no room of its own. The prompt says the same, so just its button stands beside that. */
+@media (max-height: 21rem) and (width >= 35.5rem) {
+  .verdict { position: relative; align-self: end; height: 3.25rem; margin: 0 0.4rem -3.25rem; padding: 0; border: 0; background: none; box-shadow: none }
+  .verdict h2 { display: none }
+  .verdict + .caption { padding-right: 7.5rem }
+}
+
+@media (max-width: 56rem) and (height > 32rem), (width < 35.5rem) {
   .game { grid-template: "masthead" "stage" "notes" 1fr / minmax(0, 1fr); height: auto; min-height: 100dvh }
   .notes { padding: 0 1rem 1.5rem }
   .controls { position: static; order: -1; margin: 0 }
@@ -247,7 +282,7 @@ body { background: var(--night) }
   #pond { flex: none; height: min(66vw, 85svh); touch-action: pan-y pinch-zoom }
 }
 
-@media (max-width: 36rem) {
+@media (max-width: 36rem) and (height > 32rem), (width < 35.5rem) {
   /* The title and the stage share the first screen, and the notes hang below it. */
   .game {
     grid-template-rows: auto minmax(min-content, 1fr) 0;
