@@ -112,3 +112,52 @@ test "on a phone, the warning and the buttons stay in sight, and every choice ca
     tab.click("Cancel")
   }
 }
+
+fn leads_given(tab: BrowserTab) -> List<Text> {
+  tab.texts(css("dialog [role=status]")).filter(line => not line.is_empty())
+}
+
+test "the dialog says what a head start gives, as soon as it or the pond is changed" {
+  tab = open_page()
+  tab.click("New game")
+  for choice in ["A friend", "Gold"] { tab.click(choice) }
+  tab.type("Pond number", "1")
+  expect leads_given(tab) == ["Gold begins 23 ahead."]
+  tab.type("Pond number", "2")
+  expect leads_given(tab) == ["Gold begins 22 ahead."]
+  tab.click("Violet")
+  expect leads_given(tab) == ["Violet begins 22 ahead."]
+  tab.click("Dive in")
+  expect score(tab) == "50 | 72"
+}
+
+test "the dialog says when a head start gives no lead, and that pond can still be chosen" {
+  tab = open_page()
+  for (number, line, start) in [
+    (91, "This head start gives no lead in pond 91.", "58 | 58"),
+    (77, "This head start gives no lead in pond 77.", "60 | 60"),
+  ] {
+    tab.click("New game")
+    for choice in ["A friend", "Gold"] { tab.click(choice) }
+    tab.type("Pond number", "{number}")
+    expect leads_given(tab) == [line]
+    tab.click("Dive in")
+    expect score(tab) == start
+  }
+}
+
+test "no lead is given with no head start, or with a pond that doesn't exist" {
+  tab = open_page()
+  tab.click("New game")
+  tab.click("Gold")
+  for number in ["", "0", "10000", "mud"] {
+    tab.type("Pond number", "51")
+    expect leads_given(tab) == ["Gold begins 1 ahead."]
+    tab.type("Pond number", number)
+    expect leads_given(tab) == []
+  }
+
+  tab.type("Pond number", "51")
+  tab.click("None")
+  expect leads_given(tab) == []
+}
