@@ -1,3 +1,4 @@
+import random
 import test_tabs { BoundingBox, BrowserTab, css, open_blank_tab, wait }
 import ../helpers {
   expect_shows, open_page, point_at_cell, resume_pond, saved_moves, score, start_game, text_of,
@@ -84,11 +85,14 @@ fn is_inside(box: BoundingBox, outer: BoundingBox) -> Bool {
 fn expect_foot_in_sight(tab: BrowserTab, width: Int, height: Int) {
   (frame, choices) = (tab.bounding_box(css("dialog")), tab.bounding_box(css(".choices")))
   expect is_inside(frame, BoundingBox { x: 0.0, y: 0.0, width: F64(width), height: F64(height) })
-  foot = tab.bounding_boxes(css("dialog .warning, dialog footer button"))
-  expect foot.size == 3 and foot.all(box => is_inside(box, frame) and not box.overlaps(choices))
+  foot = tab.bounding_boxes(
+    css("dialog [role=status]:not(:empty), dialog .warning, dialog footer button")
+  )
+  expect foot.size == (if tab.is_checked("None") { 3 } else { 4 })
+  expect foot.all(box => is_inside(box, frame) and not box.overlaps(choices))
 }
 
-test "on a phone, the warning and the buttons stay in sight, and every choice can be reached" {
+test "on a phone, the lead, the warning and the buttons stay in sight, and every choice can be reached" {
   set_time_limit(120s)
   tab = open_blank_tab()
   if each(true, false) { tab.add_touch_screen() }
@@ -96,8 +100,8 @@ test "on a phone, the warning and the buttons stay in sight, and every choice ca
   tab.visit("/")
   resume_pond(tab, [swim(65, 64)])
 
-  // In the last two windows, the choices have to scroll.
-  for (width, height) in [(844, 390), (390, 700), (568, 320), (320, 568)] {
+  // In the last three windows, the choices have to scroll.
+  for (width, height) in [(844, 390), (390, 700), (568, 320), (320, 568), (568, 280)] {
     tab.resize(width, height)
     tab.click("New game")
     expect_foot_in_sight(tab, width, height)
@@ -106,6 +110,9 @@ test "on a phone, the warning and the buttons stay in sight, and every choice ca
       expect tab.is_checked(choice)
     }
 
+    // This pond gets the longer of the two lines about a head start.
+    tab.click("Gold")
+    tab.type("Pond number", "91")
     tab.click("Pond number")
     expect is_inside(tab.bounding_box("Pond number"), tab.bounding_box(css(".choices")))
     expect_foot_in_sight(tab, width, height)
@@ -160,4 +167,39 @@ test "no lead is given with no head start, or with a pond that doesn't exist" {
   tab.type("Pond number", "51")
   tab.click("None")
   expect leads_given(tab) == []
+}
+
+fn cells_held(tab: BrowserTab, team: Str) -> Int {
+  text_of(tab, ".tally.{team.lower_ascii()} strong").to_int() else panic("a score is a number")
+}
+
+test "in any pond, the lead that the dialog gives is the lead that the game begins with" {
+  set_time_limit(120s)
+  tab = open_page()
+  var rng = random.new(23)
+  for round in 0..24 {
+    (name, other) = if round % 2 == 0 { ("Gold", "Violet") } else { ("Violet", "Gold") }
+    tab.click("New game")
+    tab.click("A friend")
+
+    // The pond is the one that the dialog proposes, one that's typed, or one that begins level.
+    tab.click(other)
+    if round % 3 == 1 {
+      tab.type("Pond number", "{1 + rng.below(ponds.last_number)}")
+    }
+
+    if round % 12 is 2 | 5 { tab.type("Pond number", "77") }
+    tab.click(name)
+    (number, given) = (tab.value("Pond number"), leads_given(tab))
+    tab.click("Dive in")
+
+    lead = cells_held(tab, name) - cells_held(tab, other)
+    line = if lead == 0 {
+      "This head start gives no lead in pond {number}."
+    } else {
+      "{name} begins {lead} ahead."
+    }
+
+    expect given == [line]
+  }
 }
