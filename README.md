@@ -9,10 +9,6 @@ It's written in Stet, whose pages are experimental, and has only been tried in C
     stet test           # runs the tests, and with --scripts those in test/ too
     stet release        # writes the site to site/dist
 
-## An open question for the owner
-
-**What should a head start do where a doorstep is already a channel?** It has no scoop to give, and raising the other team's doorstep anyway would create mud. So that doorstep and its twin across the pond both stay as they are. Of the 9,999 ponds, 3,325 have one such pair and 615 have two. In 44, such as pond 91, all three are channels, and a head start changes nothing.
-
 ## Playing
 
 You're Gold. Violet is one of three computer rivals, or a friend at the same screen. There are 9,999 numbered ponds.
@@ -32,7 +28,7 @@ These window sizes are promised, at the browser's usual text size:
 
 - **Any from 568 to 932 wide and 280 to 430 tall,** which is a phone held sideways. The pond lies wide. It, the score and the prompt fit without scrolling, and so do the buttons for looking back. A cell is at least 16 pixels wide, or 12 while looking back, and the countdown and the neutral count take two lines at most. All else may scroll, but can be reached. In the shortest, the prompt alone gives the verdict, beside "Play again".
 - **390 by 700 and 1280 by 800.** The score, the whole pond, the prompt and the buttons for looking back fit without scrolling.
-- In the new-game dialog, the warning, Cancel and "Dive in" stay in sight, even if the choices scroll.
+- In the new-game dialog, the head start's lead, the warning, Cancel and "Dive in" stay in sight, even if the choices scroll.
 
 The game is saved in the browser, and tabs share it.
 
@@ -47,7 +43,9 @@ The game is saved in the browser, and tabs share it.
 
 The new-game dialog gives a head start to Gold, Violet or neither, with any rival, and opens on the current game's choice. A beetle's *doorstep* is the next cell in its row, toward the other team's end.
 
-- The game begins with each of that team's three doorsteps one scoop lower than the numbered pond has it, and each of the other team's one scoop higher. A doorstep that's already a channel stays as it is, and so does its twin, half a turn away.
+- The game begins with each of that team's three doorsteps one scoop lower than the numbered pond has it, and each of the other team's one scoop higher.
+- A doorstep that's already a channel has no scoop to give, so it stays as it is, and so does its twin, half a turn away. Of the 9,999 ponds, 3,325 have one such pair and 615 have two. In 44, such as pond 91, all three are channels, and a head start changes nothing.
+- Once a head start and a valid pond are chosen, the dialog gives the lead that the game will begin with, as in "Gold begins 23 ahead." In the 627 ponds that begin level, it says "This head start gives no lead in pond 91." Every pond can still be chosen.
 - It takes no turn, nothing is settling, and Undo can't take it back. Violet still opens, and there are still 24 turns.
 - The score and the chart's words show the lead that it gives, and turn 1's gain is counted from there.
 - It's saved with the game, and named beside the pond's number. A game keeps it through Undo, looking back, "Play on from here", a reload and other tabs.
@@ -85,6 +83,7 @@ The game:
 - **A team always has a move until the freeze,** even in a corner (crowding.stet, game.stet).
 - **The game ends after 24 turns, and the team with more cells wins** (game.stet).
 - **Playing a save's moves again gives the same game,** from its own pond and head start. A save that isn't garbled is refused only if it has an illegal move. Going back to an earlier turn, as Undo and looking back do, is never refused (game.stet, setup.stet).
+- **The lead that's worked out for a head start is the one that its game has before the first move** (setup.stet). That the dialog shows it, and starts that same game, is only tested.
 - **"Play on from here" drops turns only after a yes in a dialog** (app.stet). Which turns go, and the number that the dialog gives, are only tested.
 
 The rivals and the suggestions:
@@ -125,7 +124,7 @@ Finding a route, the best scoops, the best swim or a rival's move always finishe
 - That the picture is the same, pixel for pixel, two frames after the browser's graphics are back, or after any of its canvases is wiped (test/graphics.mjs).
 - The mouse, touch and keys, how far Undo goes back, reloads, several tabs, and saves that are erased, damaged or can't be written. That includes a tab that's too busy to answer a new one (test/tabs.mjs). A browser has no lock on its storage, so if two tabs save within a few milliseconds, one move can still be lost.
 - That looking back shows the right turn's position and judgment, returns to the game when it should, and leaves the game and its save alone.
-- That the turn on show is judged first, and that the page judges it the same, a piece at a time, if the worker fails or takes over 3 seconds. A whole game takes about 2 seconds in the worker, and about 30 that way.
+- That the turn on show is judged first, and that the page judges it the same, a piece at a time, if the worker fails or takes over 3 seconds. A whole game takes about 2 seconds in the worker, and about 30 that way. The owner accepts that wait.
 - That the computer makes the same move on the page itself, if its worker fails or takes over 3 seconds. The tests fake the worker for that.
 
 ## Where the brief was silent

@@ -94,9 +94,14 @@ body { background: var(--night) }
 .head-start .row { --gap: 1.5rem }
 :is(.rivals, .head-start) small { display: block; color: var(--muted-foreground) }
 
-/* Only the choices scroll, so the warning and the buttons stay in sight. The padding leaves room for a focus ring. */
+/* Only the choices scroll, so the lead, the warning and the buttons stay in sight. The padding leaves room for a focus ring. */
 .new-game[open], .new-game form { display: flex; flex-direction: column; min-height: 0 }
 .choices { display: grid; gap: 1.25rem; min-height: 4rem; margin: -0.25rem; padding: 0.25rem; overflow-y: auto }
+
+.lead { font-weight: 600 }
+
+/* It stays in the page, taking no room, so that a screen reader hears it fill. */
+.lead:empty { position: absolute }
 
 /* It's as tall whatever it holds, or pressing the chart would move the chart. */
 #panel { flex: none; min-height: 14.25rem; outline: none }
@@ -235,6 +240,12 @@ body { background: var(--night) }
   .game .new-game { width: 46rem; max-width: calc(100vw - 2rem) }
   .choices { grid-template-columns: 1fr 1fr }
   .rivals { grid-row: span 2 }
+
+  /* The lead stands beside the buttons, and so takes no room from the choices. */
+  .new-game form { display: grid; grid-template: minmax(4rem, 1fr) / 1fr auto }
+  .choices, .new-game .alert { grid-column: 1 / -1 }
+  .lead { order: 1; align-self: center; line-height: 1.25 }
+  .new-game footer { order: 2; grid-column: 2 }
 }
 
 /* In a narrower one, the words and the notes close up to leave the pond its room. */

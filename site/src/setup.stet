@@ -31,6 +31,14 @@ pub fn Setup.starting_pond(self) -> Pond {
   if @head_start is some(team) { numbered.with_head_start(team) } else { numbered }
 }
 
+// How many more cells a team has than the other, before the first move.
+pub fn Setup.starting_lead(self, team: Team) -> Int {
+  claim reached(Saved { settings: self }) is some(begun)
+    and result == begun.survey.held_by(team) - begun.survey.held_by(team.other())
+
+  Game(@starting_pond()).survey.lead(team)
+}
+
 // Only the setup and the moves are saved, and they're played again by the rules. So no save,
 // however it was edited, can hold a pond that the rules couldn't have made.
 pub data Saved { settings: Setup = Setup {}, moves: List<Move> = [] }

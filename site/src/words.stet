@@ -18,6 +18,13 @@ pub fn matchup(settings: Setup) -> Text {
   "Pond {settings.pond}{head_start} · {settings.rival.title} plays Violet"
 }
 
+pub fn head_start_lead(settings: Setup) -> Text? {
+  team = try settings.head_start
+  lead = settings.starting_lead(team)
+  if lead <= 0 { return "This head start gives no lead in pond {settings.pond}." }
+  "{team_name(team)} begins {lead} ahead."
+}
+
 pub fn signed(number: Int) -> Text {
   if number > 0 { "+{number}" } else if number < 0 { "−{-number}" } else { "0" }
 }

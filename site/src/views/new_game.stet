@@ -10,10 +10,11 @@ pub view NewGame(on.close) {
   var rival = play.settings.rival
   var head_start = play.settings.head_start
   var pond: ponds.Number? = ponds.Number.of(1 + Random.below(ponds.last_number))
+  live chosen: Setup? = Setup { pond: try @pond, rival: @rival, head_start: @head_start }
+  live lead: Text? = words.head_start_lead(try @chosen)
 
   fn start() {
-    number = @pond else return
-    play.start(Setup { pond: number, rival: @rival, head_start: @head_start })
+    play.start(@chosen else return)
     on.close()
   }
 
@@ -64,6 +65,9 @@ pub view NewGame(on.close) {
           </small>
         </label>
       </div>
+      <p class="lead" role="status">
+        if @lead is some(lead) { {lead} }
+      </p>
       if not play.current.moves.is_empty() and not play.current.is_frozen() {
         <p class="alert warning">"This will replace the game that's under way."</p>
       }
