@@ -228,9 +228,9 @@ fn expect_in_sight(
   expect not tab.overflows_horizontally(css("html"))
 }
 
-test "on a phone, either way up, the score, the pond, the prompt and the steps need no scrolling" {
+test "on a phone or a laptop, the score, the pond, the prompt and the steps need no scrolling" {
   set_time_limit(120s)
-  (width, height) = each((844, 390), (390, 700))
+  (width, height) = each((844, 390), (390, 700), (1280, 800))
   tab = open_page()
   tab.resize(width, height)
   for turns in [1, 24] {
