@@ -21,7 +21,10 @@ pub fn matchup(settings: Setup) -> Text {
 pub fn head_start_lead(settings: Setup) -> Text? {
   team = try settings.head_start
   lead = settings.starting_lead(team)
-  if lead <= 0 { return "This head start gives no lead in pond {settings.pond}." }
+  if lead <= 0 {
+    return "This head start gives no lead in pond {settings.pond}."
+  }
+
   "{team_name(team)} begins {lead} ahead."
 }
 
