@@ -1,8 +1,7 @@
-import json
 import test_tabs { css, wait }
 import ./helpers {
-  canvas, click_cells, expect_shows, first_pond, open_page, open_pond, point_at_cell, resume,
-  resume_pond, saved_moves, score, text_of, turns_left,
+  Device, canvas, click_cells, expect_shows, first_pond, open_page, open_pond, point_at_cell,
+  resume, resume_pond, save_heard, saved_moves, score, text_of, turns_left,
 }
 import ./rules/game { paddling }
 import ./rules/grid
@@ -93,19 +92,18 @@ test "a mouse that rests on a suggestion doesn't hide the move that the keys are
   expect text_of(tab, ".tally strong") == "53 | 65"
 }
 
-type Device = mouse | keys
-
 test "the forecast is of the move that was last pointed at, by any mix of mouse and keys" {
-  (on_list, on_pond, is_pond_last) = (each(Device.all), each(Device.all), each(true, false))
+  (on_list, on_pond) = (each(Device.mouse, Device.keys), each(Device.mouse, Device.keys))
+  is_pond_last = each(true, false)
   (tab, start) = (open_pond(), first_pond([]))
   click_cells(tab, [65])
   tab.hover(css("h1"))
   for is_pond in [not is_pond_last, is_pond_last] {
     match (is_pond, if is_pond { on_pond } else { on_list }) {
       (true, :mouse) => point_at_cell(tab, 64)
-      (true, :keys) => tab.press_in(canvas, "left")
+      (true, _) => tab.press_in(canvas, "left")
       (false, :mouse) => tab.hover(second_suggestion)
-      (false, :keys) => tab.focus(second_suggestion)
+      (false, _) => tab.focus(second_suggestion)
     }
   }
 
@@ -168,7 +166,7 @@ test "when no scoop gains anything, the best swim is suggested as A, unless the 
 
 test "the computer's swim isn't suggested to the person who's waiting for it" {
   tab = open_page()
-  tab.store(:local, "game", json.encode(Saved { ..dug_out, settings: Setup { pond: 112 } }))
+  save_heard(tab, Saved { ..dug_out, settings: Setup { pond: 112 } })
   expect score(tab) == "63 | 58"
   expect text_of(tab, ".found") == "On your turn, the page tries every scoop and lists the best."
 }

@@ -1,8 +1,8 @@
-import json
-import test_tabs { BoundingBox, BrowserTab, css, open_blank_tab, wait }
+import test_tabs { BoundingBox, BrowserTab, css, wait }
 import ./helpers {
-  canvas, click_cells, color_of, expect_shows, first_pond, look_back_at, open_page, open_pond,
-  pixel_of, pixels_per_cell, point_at_cell, press_pixel, resume_pond, score, text_of, turns_left,
+  canvas, click_cells, color_of, expect_shows, first_pond, is_inside, look_back_at, open_page,
+  open_pond, pixel_of, pixels_per_cell, point_at_cell, press_pixel, resume_pond, save_unheard,
+  score, text_of, turns_left, window_box,
 }
 import ./rules/game { paddling }
 import ./rules/judgment { the_game }
@@ -108,7 +108,7 @@ test "wherever the focus is, a key that's held does to the game just what one pr
   for key in commands().map(command => command.keys) + ["enter", "space"] {
     var games = List<Text?>()
     for is_held in [false, true] {
-      tab.store(:local, "game", json.encode(paddled), is_heard: false)
+      save_unheard(tab, paddled)
       tab.reload()
 
       // The cursor is left where Enter would make a move.
@@ -213,13 +213,8 @@ fn expect_in_sight(
 ) {
   for selector in selectors {
     boxes = tab.bounding_boxes(css(selector))
-    is_inside = boxes.all(
-      box => box.x >= 0.0
-        and box.x + box.width <= F64(width) + 0.5
-        and box.y >= -0.5
-        and box.y + box.height <= F64(height) + 0.5
-    )
-    expect (selector, boxes.is_empty(), is_inside) == (selector, false, true)
+    are_inside = boxes.all(box => is_inside(box, window_box(width, height)))
+    expect (selector, boxes.is_empty(), are_inside) == (selector, false, true)
   }
 
   // The pond is big enough to play on, and lies the same way as the window.
@@ -254,17 +249,9 @@ test "on a phone or a laptop, the score, the pond, the prompt and the steps need
   expect_in_sight(tab, looking_back, width, height)
 }
 
-fn open_phone(has_touch_screen: Bool) -> BrowserTab {
-  tab = open_blank_tab()
-  if has_touch_screen { tab.add_touch_screen() }
-  tab.set_frame_rate(2)
-  tab.visit("/")
-  tab
-}
-
 test "on a small phone held sideways, a game can be seen, played and looked back at" {
   set_time_limit(120s)
-  tab = open_phone(each(true, false))
+  tab = open_page(has_touch_screen: each(true, false))
   for (width, height) in [(568, 320), (568, 280), (640, 280), (667, 331), (932, 430)] {
     tab.resize(width, height)
     resume_pond(tab, [])
@@ -292,7 +279,7 @@ type Phase = playing | looking_back | frozen
 
 test "on any phone held sideways, the whole stage is in sight, and the pond is big enough" {
   set_time_limit(120s)
-  (tab, phase) = (open_phone(each(true, false)), each(Phase.all))
+  (tab, phase) = (open_page(has_touch_screen: each(true, false)), each(Phase.all))
 
   // The longest news follows a scoop, and the longest prompt is Violet's.
   resume_pond(

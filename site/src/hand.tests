@@ -1,7 +1,7 @@
 // In pond 1, Gold's beetles are in cells 29, 57 and 86, and Violet's in 36, 65 and 93.
 import test_tabs { BrowserTab, css, wait }
 import ./helpers {
-  Pointer, beetle_at, canvas, click_cells, color_of, expect_shows, first_pond, open_pond, pixel_of,
+  Device, beetle_at, canvas, click_cells, color_of, expect_shows, first_pond, open_pond, pixel_of,
   pixel_when, point_at_cell, press_pixel, saved_moves, score, text_of, turns_left,
 }
 import ./rules/grid
@@ -51,9 +51,7 @@ test "a second click puts the mud back, and so does a click on the shore" {
   expect text_of(tab, ".prompt") == violet_to_move
 
   click_cells(tab, [63])
-  tab.point_at(canvas, 5.0, 5.0)
-  tab.pointer_down()
-  tab.pointer_up()
+  press_pixel(tab, :mouse, (5.0, 5.0))
   expect text_of(tab, ".prompt") == violet_to_move and turns_left(tab) == 24
 }
 
@@ -87,12 +85,7 @@ test "on a phone the pond stands on end, and two taps make a move" {
   tab = open_pond()
   tab.resize(390, 800, pixel_ratio: 2.0)
   wait(1s)
-  for cell in [63, 62] {
-    (x, y) = pixel_of(tab, cell)
-    tab.finger_down(canvas, x, y)
-    tab.finger_up()
-  }
-
+  for cell in [63, 62] { press_pixel(tab, :finger, pixel_of(tab, cell)) }
   wait(3s)
   expect_shows(tab, first_pond([scoop(63, 62)]).survey)
   expect not tab.overflows_horizontally(css("html"))
@@ -161,7 +154,7 @@ test "where the canvas is nearly square, clicks, taps and the right arrow follow
     tab.resize(width, height)
     wait(1s)
     is_on_end = is_drawn_on_end(tab)
-    for pointer in Pointer.all {
+    for pointer in [Device.mouse, :finger] {
       for cell in [35, 22] { press_pixel(tab, pointer, pixel_when(tab, cell, is_on_end)) }
       expect (width, height, saved_moves(tab)) == (width, height, [scoop(35, 22)])
       expect score(tab) == "51 | 68"
@@ -176,7 +169,7 @@ fn expect_input_follows_picture(tab: BrowserTab, width: Int, height: Int, pixel_
   tab.resize(width, height, pixel_ratio: pixel_ratio)
   wait(500ms)
   is_on_end = is_drawn_on_end(tab)
-  for (pointer, move) in [(Pointer.mouse, scoop(68, 67)), (Pointer.finger, swim(93, 105))] {
+  for (pointer, move) in [(Device.mouse, scoop(68, 67)), (Device.finger, swim(93, 105))] {
     for cell in [move.from, move.to] { press_pixel(tab, pointer, pixel_when(tab, cell, is_on_end)) }
     expect (width, height, saved_moves(tab)) == (width, height, [move])
     tab.press("u")

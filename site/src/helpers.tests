@@ -1,6 +1,6 @@
 // Steps and questions that the page tests share.
 import json
-import test_tabs { BrowserTab, TestColor, css, open_blank_tab, wait }
+import test_tabs { BoundingBox, BrowserTab, TestColor, css, open_blank_tab, wait }
 import ./rules/game { Game }
 import ./rules/grid { Cell }
 import ./rules/pond { Move }
@@ -10,9 +10,16 @@ import ./setup { Rival, Saved, Setup }
 
 pub const canvas = css("#pond")
 
+// This game begins with Gold 50 and Violet 72.
+pub const violet_ahead = Setup { pond: 2, rival: :friend, head_start: :violet }
+
+// The ways that a worker can fail.
+pub type Fault = missing | late | broken
+
 // Few frames make a test quick.
-pub fn open_page() -> BrowserTab {
+pub fn open_page(has_touch_screen: Bool = false) -> BrowserTab {
   tab = open_blank_tab()
+  if has_touch_screen { tab.add_touch_screen() }
   tab.set_frame_rate(2)
   tab.visit("/")
   tab
@@ -140,17 +147,13 @@ pub fn point_at_cell(tab: BrowserTab, cell: Cell) {
 }
 
 pub fn click_cells(tab: BrowserTab, cells: [Cell]) {
-  for cell in cells {
-    point_at_cell(tab, cell)
-    tab.pointer_down()
-    tab.pointer_up()
-  }
+  for cell in cells { press_pixel(tab, :mouse, pixel_of(tab, cell)) }
 }
 
-pub type Pointer = mouse | finger
+pub type Device = mouse | finger | keys
 
-pub fn press_pixel(tab: BrowserTab, pointer: Pointer, pixel: (F64, F64)) {
-  match pointer {
+pub fn press_pixel(tab: BrowserTab, device: Device, pixel: (F64, F64)) {
+  match device {
     :mouse => {
       tab.point_at(canvas, pixel.0, pixel.1)
       tab.pointer_down()
@@ -160,6 +163,7 @@ pub fn press_pixel(tab: BrowserTab, pointer: Pointer, pixel: (F64, F64)) {
       tab.finger_down(canvas, pixel.0, pixel.1)
       tab.finger_up()
     }
+    :keys => panic("the keys pick a cell, and not a pixel")
   }
 }
 
@@ -180,9 +184,17 @@ pub fn resume_pond(tab: BrowserTab, moves: [Move], rival: Rival = :friend) {
 }
 
 pub fn resume(tab: BrowserTab, saved: Saved) {
-  tab.store(:local, "game", json.encode(saved), is_heard: false)
+  save_unheard(tab, saved)
   tab.reload()
   wait(3s)
+}
+
+// Another tab saves this, and the tab is told.
+pub fn save_heard(tab: BrowserTab, saved: Saved) { tab.store(:local, "game", json.encode(saved)) }
+
+// Another tab saves this while the tab is asleep, so that it isn't told.
+pub fn save_unheard(tab: BrowserTab, saved: Saved) {
+  tab.store(:local, "game", json.encode(saved), is_heard: false)
 }
 
 // The game in pond 1 after these moves.
@@ -207,3 +219,15 @@ pub fn turn_on_show(tab: BrowserTab) -> Int? {
 }
 
 pub fn score(tab: BrowserTab) -> Text { text_of(tab, ".tally strong") }
+
+pub fn window_box(width: Int, height: Int) -> BoundingBox {
+  BoundingBox { x: 0.0, y: 0.0, width: F64(width), height: F64(height) }
+}
+
+// Rounding may take a box half a pixel past the top, the right or the bottom.
+pub fn is_inside(box: BoundingBox, outer: BoundingBox) -> Bool {
+  box.x >= outer.x
+    and box.y >= outer.y - 0.5
+    and box.x + box.width <= outer.x + outer.width + 0.5
+    and box.y + box.height <= outer.y + outer.height + 0.5
+}

@@ -1,9 +1,7 @@
 import test_tabs { css, wait }
-import ./helpers { look_back_at, open_page, resume_pond, saved_moves, text_of, turn_on_show }
+import ./helpers { Fault, look_back_at, open_page, resume_pond, saved_moves, text_of, turn_on_show }
 import ./rules/judgment { the_game }
 import ./rules/pond { scoop }
-
-type Fault = missing | late | broken
 
 data Faulty { fault: Fault }
 

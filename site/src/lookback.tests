@@ -1,8 +1,9 @@
 import json
 import test_tabs { BrowserTab, css, wait }
 import ./helpers {
-  canvas, click_cells, expect_shows_around, first_pond, look_back_at, open_page, point_at_cell,
-  resume, resume_pond, saved_moves, score, start_game, text_of, turn_on_show, turns_left,
+  Device, canvas, click_cells, expect_shows_around, first_pond, look_back_at, open_page,
+  point_at_cell, resume, resume_pond, save_heard, save_unheard, saved_moves, score, start_game,
+  text_of, turn_on_show, turns_left, violet_ahead,
 }
 import ./rules/game { paddling }
 import ./rules/judgment { the_game }
@@ -35,8 +36,6 @@ test "a played turn shows the pond, the score and the routes as they were just b
   expect text_of(tab, ".race") == words.race(before, 45)
   expect words.race(before, 45) != words.race(first_pond(the_game).survey, 45)
 }
-
-type Device = mouse | finger | keys
 
 test "a mouse, a finger or the keys can press a turn, even one that left the teams level" {
   (tab, device) = (open_page(), each(Device.all))
@@ -125,13 +124,13 @@ test "the view returns to the game just when another tab changes it up to that t
     (Setup { rival: :friend, head_start: :gold }, paddling(6), false),
     (Setup { pond: 12, rival: :friend }, paddling(0), false),
   ] {
-    tab.store(:local, "game", json.encode(Saved { settings: friends, moves: paddling(6) }))
+    save_heard(tab, Saved { settings: friends, moves: paddling(6) })
     look_back_at(tab, 4)
-    tab.store(:local, "game", json.encode(Saved { settings, moves }))
+    save_heard(tab, Saved { settings, moves })
     expect (moves, turn_on_show(tab)) == (moves, if stays { some(4) } else { none })
 
     // Once it has returned, it doesn't look back again by itself.
-    tab.store(:local, "game", json.encode(Saved { settings: friends, moves: paddling(7) }))
+    save_heard(tab, Saved { settings: friends, moves: paddling(7) })
     expect (turn_on_show(tab) is not none) == stays
   }
 }
@@ -344,13 +343,11 @@ test "a tab that's behind doesn't play on, but catches up" {
   look_back_at(tab, 8)
   tab.click("Play on from here")
   later = Saved { settings: Setup { rival: :friend }, moves: the_game[..12] }
-  tab.store(:local, "game", json.encode(later), is_heard: false)
+  save_unheard(tab, later)
   tab.click("Play on")
   expect saved_moves(tab) == later.moves and tab.count(css(".chart rect")) == 12
   expect turn_on_show(tab) == 8 and tab.count(css("dialog")) == 0
 }
-
-const violet_ahead = Setup { pond: 2, rival: :friend, head_start: :violet }
 
 fn look_back_at_head_start() -> BrowserTab {
   tab = open_page()
@@ -390,7 +387,7 @@ test "the same move is judged afresh when only the head start has changed" {
   var gains = Set<Int>()
   for head_start in [some(Team.violet), none] {
     settings = Setup { ..violet_ahead, head_start }
-    tab.store(:local, "game", json.encode(Saved { settings, moves: [swim(65, 64)] }))
+    save_heard(tab, Saved { settings, moves: [swim(65, 64)] })
     expect turn_on_show(tab) is none
     look_back_at(tab, 1)
     wait(100ms)

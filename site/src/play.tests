@@ -1,8 +1,8 @@
 import json
 import test_tabs { BrowserTab, css, wait }
 import ./helpers {
-  click_cells, expect_shows, first_pond, open_page, resume, resume_pond, saved_moves, score,
-  start_game, text_of, turns_left,
+  click_cells, expect_shows, first_pond, open_page, resume, resume_pond, save_unheard, saved_moves,
+  score, start_game, text_of, turns_left, violet_ahead,
 }
 import ./rules/game { paddling }
 import ./rules/opponent { Skill }
@@ -217,11 +217,6 @@ test "a tab follows another's Undo and new game, and drops what it had begun" {
   expect_shows(first, Game(ponds.numbered(12)).survey)
 }
 
-// Another tab saves this while the tab is asleep, so that it isn't told.
-fn save_unheard(tab: BrowserTab, game: Saved) {
-  tab.store(:local, "game", json.encode(game), is_heard: false)
-}
-
 test "a tab that slept while the computer thought doesn't save its reply over a later game" {
   tab = open_page()
   save_unheard(tab, Saved { moves: paddling(9) })
@@ -300,8 +295,6 @@ test "an open game outlasts a save that's erased or spoiled, and its next move s
     expect tab.count(css(".toast")) == 0
   }
 }
-
-const violet_ahead = Setup { pond: 2, rival: :friend, head_start: :violet }
 
 test "a head start lasts through a move, a second tab, Undo and a reload" {
   set_time_limit(120s)

@@ -1,27 +1,7 @@
 import test_tabs { wait }
-import ./helpers { first_pond, open_page, resume_pond, saved_moves, turns_left }
+import ./helpers { Fault, first_pond, open_page, resume_pond, saved_moves, turns_left }
 import ./rules/game { paddling }
 import ./setup { Rival }
-
-data Stalled {}
-
-Stalled is Thinker {
-  fn choose(self, _game: Saved, _skill: Skill) -> Thinker.choose {
-    _ = Timer.sleep(1h)
-    :not_loaded
-  }
-}
-
-// The time that the page spends on the worker shows on the test's clock.
-test "the computer soon moves, though its worker's script doesn't arrive"
-    with test_tabs, Thinker = Stalled {} {
-  began = Clock.monotonic()
-  tab = open_page()
-  wait(2s)
-  expect turns_left(tab) == 23 and Clock.monotonic() - began < 6s
-}
-
-type Fault = missing | late | broken
 
 data Faulty { fault: Fault }
 
@@ -30,6 +10,15 @@ Faulty is Thinker {
     if @fault == :late { _ = Timer.sleep(1h) }
     if @fault == :broken { :malformed } else { :not_loaded }
   }
+}
+
+// The time that the page spends on the worker shows on the test's clock.
+test "the computer soon moves, though its worker's script doesn't arrive"
+    with test_tabs, Thinker = Faulty { fault: :late } {
+  began = Clock.monotonic()
+  tab = open_page()
+  wait(2s)
+  expect turns_left(tab) == 23 and Clock.monotonic() - began < 6s
 }
 
 test "however the worker fails, each rival soon makes the move that it would have made"

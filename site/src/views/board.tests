@@ -13,6 +13,15 @@ import ../rules/search
 
 with test_tabs
 
+// The marks' colors are written out apart from the picture's own, so that a slip there shows.
+const gold = "#ffcb47"
+const violet = "#be8cff"
+const mint = "#9ff0d4"
+const paper = "#f6fbf4"
+const coral = "#ffab9c"
+const slate = "#9db8bf"
+const silt = "#ffe2c0"
+
 // The color of a tag, from just above its text.
 fn tag_at(tab: BrowserTab, cell: Cell) -> Text {
   (x, y) = pixel_of(tab, cell)
@@ -25,7 +34,7 @@ test "each place that a beetle can swim to is tagged as a gain, a loss or neithe
   tab = open_pond()
   click_cells(tab, [93])
   wait(1s)
-  tags = ["#ffab9c", "#9db8bf", "#f6fbf4"]
+  tags = [coral, slate, paper]
   for cell in [79, 80, 94, 105, 106] {
     lead = first_pond([swim(93, cell)]).survey.lead(:violet)
     expect tag_at(tab, cell) == tags[lead.clamp(-1, 1) + 1]
@@ -77,12 +86,9 @@ test "the tags over a cell give each team's time, and stay upright when the pond
 test "each suggestion is marked where its mud is lifted" {
   tab = open_pond()
   for found in search.best_earthworks(first_pond([]), 3) {
-    expect tag_at(tab, found.move.from) == "#9ff0d4"
+    expect tag_at(tab, found.move.from) == mint
   }
 }
-
-const mint = "#9ff0d4"
-const paper = "#f6fbf4"
 
 // Whether there's an arrowhead of this color that points into `to`, coming from `from`. It looks
 // for the two barbs, which are clear of the shaft.
@@ -118,7 +124,7 @@ test "an arrow shows the move that's being weighed, and then the last one, in it
   tab = open_sharp_pond()
   tab.click("Suggest scoops")
   (violets, golds) = (swim(65, 66), scoop(59, 44))
-  for (move, color) in [(violets, "#be8cff"), (golds, "#ffcb47")] {
+  for (move, color) in [(violets, violet), (golds, gold)] {
     click_cells(tab, [move.from])
     point_at_cell(tab, move.to)
     wait(1s)
@@ -130,7 +136,7 @@ test "an arrow shows the move that's being weighed, and then the last one, in it
     expect has_arrow(tab, move, color)
   }
 
-  expect not has_arrow(tab, violets, "#be8cff")
+  expect not has_arrow(tab, violets, violet)
 }
 
 test "the star marks the scoop of the game, though it wasn't the last" {
@@ -183,7 +189,6 @@ test "each team's bubbles follow its own quickest route" {
   wait(1s)
 
   // Violet comes straight through 64. Gold takes the channel through 20, and not the water at 59.
-  (gold, violet) = ("#ffcb47", "#be8cff")
   expect colors_across(tab, 64).has(violet) and not colors_across(tab, 64).has(gold)
   expect colors_across(tab, 20).has(gold) and not colors_across(tab, 59).has(gold)
 
@@ -211,23 +216,20 @@ test "the better swim has its letter and its arrow on the pond, unless the sugge
   expect tag_at(tab, 29) != mint and not has_arrow(tab, swim(29, 17), mint)
 }
 
-const gold_mark = "#ffcb47"
-const violet_mark = "#be8cff"
-
 test "looking back marks the played move and the best, and a chosen one's cells and reply" {
   set_time_limit(120s)
   tab = open_sharp_pond()
   resume_pond(tab, the_game[..9])
   look_back_at(tab, 8)
   wait(1s)
-  expect letter_on(tab, 58) == "P" and has_arrow(tab, scoop(58, 43), gold_mark)
+  expect letter_on(tab, 58) == "P" and has_arrow(tab, scoop(58, 43), gold)
   expect letter_on(tab, 86) == "B" and has_arrow(tab, swim(86, 88), mint)
-  expect not has_arrow(tab, swim(36, 35), violet_mark)
+  expect not has_arrow(tab, swim(36, 35), violet)
 
   tab.click(css(".moves .best"))
   wait(1s)
-  expect letter_on(tab, 36) == "R" and has_arrow(tab, swim(36, 35), violet_mark)
-  expect has_arrow(tab, swim(86, 88), mint) and not has_arrow(tab, scoop(58, 43), gold_mark)
+  expect letter_on(tab, 36) == "R" and has_arrow(tab, swim(36, 35), violet)
+  expect has_arrow(tab, swim(86, 88), mint) and not has_arrow(tab, scoop(58, 43), gold)
 
   // The marks and the beetles hide their own cells.
   position = first_pond(the_game[..7])
@@ -248,7 +250,7 @@ test "a turn that missed nothing has just its own move marked" {
 
   // The scoop from 87 nets as much, and gains more.
   expect letter_on(tab, 57) == "P" and grid.cells.all(cell => tag_at(tab, cell) != mint)
-  expect not has_arrow(tab, scoop(35, 22), violet_mark)
+  expect not has_arrow(tab, scoop(35, 22), violet)
 }
 
 test "two moves from one cell each have a letter" {
@@ -267,7 +269,7 @@ fn settling_shown(tab: BrowserTab, among: [Cell]) -> List<Cell> {
     (x, y) = pixel_of(tab, cell)
     List
       .filled_by(6, step => y + scale * 0.05 * F64(step - 3))
-      .any(down => hex(tab.color_at(canvas, x + 0.425 * scale, down)) == "#ffe2c0")
+      .any(down => hex(tab.color_at(canvas, x + 0.425 * scale, down)) == silt)
   })
 }
 

@@ -1,8 +1,8 @@
 import random
-import test_tabs { BoundingBox, BrowserTab, css, open_blank_tab, wait }
+import test_tabs { BrowserTab, css, wait }
 import ../helpers {
-  expect_shows, open_page, point_at_cell, resume_pond, saved_moves, score, start_game, text_of,
-  turns_left,
+  expect_shows, is_inside, open_page, point_at_cell, resume_pond, saved_moves, score, start_game,
+  text_of, turns_left, window_box,
 }
 import ../rules/pond { swim }
 import ../rules/territory { Survey }
@@ -74,17 +74,10 @@ test "a head start that's chosen and then canceled is forgotten" {
   }
 }
 
-fn is_inside(box: BoundingBox, outer: BoundingBox) -> Bool {
-  box.x >= outer.x - 0.5
-    and box.y >= outer.y - 0.5
-    and box.x + box.width <= outer.x + outer.width + 0.5
-    and box.y + box.height <= outer.y + outer.height + 0.5
-}
-
 // Nothing here scrolls, so this is what a person would see.
 fn expect_foot_in_sight(tab: BrowserTab, width: Int, height: Int) {
   (frame, choices) = (tab.bounding_box(css("dialog")), tab.bounding_box(css(".choices")))
-  expect is_inside(frame, BoundingBox { x: 0.0, y: 0.0, width: F64(width), height: F64(height) })
+  expect is_inside(frame, window_box(width, height))
   foot = tab.bounding_boxes(
     css("dialog [role=status]:not(:empty), dialog .warning, dialog footer button")
   )
@@ -94,10 +87,7 @@ fn expect_foot_in_sight(tab: BrowserTab, width: Int, height: Int) {
 
 test "on a phone, the lead, the warning and the buttons stay in sight, and every choice can be reached" {
   set_time_limit(120s)
-  tab = open_blank_tab()
-  if each(true, false) { tab.add_touch_screen() }
-  tab.set_frame_rate(2)
-  tab.visit("/")
+  tab = open_page(has_touch_screen: each(true, false))
   resume_pond(tab, [swim(65, 64)])
 
   // In the last three windows, the choices have to scroll.
