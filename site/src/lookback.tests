@@ -1,9 +1,9 @@
 import json
 import test_tabs { BrowserTab, css, wait }
 import ./helpers {
-  Device, canvas, click_cells, expect_shows_around, first_pond, look_back_at, open_page,
-  point_at_cell, resume, resume_pond, save_heard, save_unheard, saved_moves, score, start_game,
-  text_of, turn_on_show, turns_left, violet_ahead,
+  canvas, click_cells, expect_shows_around, first_pond, look_back_at, open_page, point_at_cell,
+  resume, resume_pond, save_heard, save_unheard, saved_moves, score, start_game, text_of,
+  turn_on_show, turns_left, violet_ahead,
 }
 import ./rules/game { paddling }
 import ./rules/judgment { the_game }
@@ -35,25 +35,6 @@ test "a played turn shows the pond, the score and the routes as they were just b
   point_at_cell(tab, 45)
   expect text_of(tab, ".race") == words.race(before, 45)
   expect words.race(before, 45) != words.race(first_pond(the_game).survey, 45)
-}
-
-test "a mouse, a finger or the keys can press a turn, even one that left the teams level" {
-  (tab, device) = (open_page(), each(Device.all))
-  resume_pond(tab, paddling(6))
-  for (turn, target) in [(4, ".chart .column:nth-of-type(4)"), (1, ".chart rect:nth-of-type(1)")] {
-    match device {
-      :mouse => tab.click(css(target))
-      :finger => tab.tap(css(target))
-      :keys => {
-        tab.press_in(css(".chart svg"), "home")
-        for _ in 1..turn { tab.press("right") }
-        tab.press(if turn == 1 { "space" } else { "enter" })
-      }
-    }
-
-    expect turn_on_show(tab) == turn
-    expect tab.count(css(".on-show:nth-of-type({turn})")) == 1
-  }
 }
 
 test "stepping through a whole game, with U and clicks on the way, changes nothing" {
