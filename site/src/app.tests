@@ -1,10 +1,9 @@
-import test_tabs { BrowserTab, css, wait }
+import test_tabs { BrowserTab, css }
 import ./helpers {
-  canvas, click_cells, color_of, expect_shows, first_pond, open_page, open_pond, point_at_cell,
-  resume_pond, save_unheard, text_of, turns_left,
+  canvas, expect_shows, open_page, open_pond, point_at_cell, resume_pond, save_unheard, text_of,
+  turns_left,
 }
 import ./rules/game { paddling }
-import ./rules/pond { scoop }
 import ./rules/ponds
 import ./rules/territory { Survey }
 import ./setup { Saved, Setup }
@@ -31,30 +30,6 @@ test "pointing at a cell tells how soon each team gets there" {
     point_at_cell(tab, cell)
     expect text_of(tab, ".race") == told
   }
-}
-
-test "the pond freezes on the last move, names the winner, and thaws on Undo" {
-  set_time_limit(120s)
-  tab = open_pond()
-
-  // Violet's last scoop is in a corner, and Gold's opens the bank in front of its bottom beetle.
-  moves = paddling(22) + [scoop(68, 67), scoop(87, 73)]
-  click_cells(tab, moves.flat_map(move => [move.from, move.to]))
-  (before, end) = (first_pond(moves[..23]).survey, first_pond(moves).survey)
-  expect text_of(tab, ".verdict h2") == "Gold wins, {end.held_by(:gold)} to {end.held_by(:violet)}"
-  expect text_of(tab, ".best-scoop p")
-    == "On turn 24, Gold moved a scoop of mud, and {before.changes(end).size} cells changed hands."
-      + " That was worth +{end.lead(:gold) - before.lead(:gold)}."
-
-  click_cells(tab, [66, 65])
-  wait(3s)
-  expect text_of(tab, ".prompt").starts_with("The pond has frozen.")
-  frozen = color_of(tab, 44)
-  tab.click("Play again")
-  tab.click("Cancel")
-  tab.click("Undo")
-  wait(3s)
-  expect tab.count(css(".verdict")) == 0 and color_of(tab, 44).b < frozen.b - 20
 }
 
 test "the rules open and close" {

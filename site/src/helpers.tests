@@ -3,6 +3,7 @@ import json
 import test_tabs { BoundingBox, BrowserTab, TestColor, css, open_blank_tab, wait }
 import ./rules/game { Game }
 import ./rules/grid { Cell }
+import ./rules/judgment { the_game }
 import ./rules/pond { Move }
 import ./rules/ponds
 import ./rules/territory { Owner, Survey }
@@ -183,6 +184,13 @@ pub fn resume_pond(tab: BrowserTab, moves: [Move], rival: Rival = :friend) {
   resume(tab, Saved { settings: Setup { pond: 1, rival }, moves })
 }
 
+// A new tab on `the_game`, after this many of its turns.
+pub fn open_game(turns: Int) -> BrowserTab {
+  tab = open_page()
+  resume_pond(tab, the_game[..turns])
+  tab
+}
+
 pub fn resume(tab: BrowserTab, saved: Saved) {
   save_unheard(tab, saved)
   tab.reload()
@@ -231,3 +239,14 @@ pub fn is_inside(box: BoundingBox, outer: BoundingBox) -> Bool {
     and box.x + box.width <= outer.x + outer.width + 0.5
     and box.y + box.height <= outer.y + outer.height + 0.5
 }
+
+pub const replacing = "This will replace the game that's under way."
+
+pub fn warns_of_replacing(tab: BrowserTab) -> Bool {
+  tab.click("New game")
+  is_warned = tab.is_visible(replacing)
+  tab.click("Cancel")
+  is_warned
+}
+
+pub fn moves_listed(tab: BrowserTab) -> List<Text> { tab.texts(css(".moves > *")) }

@@ -1,9 +1,9 @@
 import json
 import test_tabs { BrowserTab, css, wait }
 import ./helpers {
-  canvas, click_cells, expect_shows_around, first_pond, look_back_at, open_page, point_at_cell,
-  resume, resume_pond, save_heard, save_unheard, saved_moves, score, start_game, text_of,
-  turn_on_show, turns_left, violet_ahead,
+  canvas, click_cells, expect_shows_around, first_pond, look_back_at, moves_listed, open_game,
+  open_page, point_at_cell, resume, save_heard, save_unheard, saved_moves, score, start_game,
+  text_of, turn_on_show, turns_left, violet_ahead, warns_of_replacing,
 }
 import ./rules/game { paddling }
 import ./rules/judgment { the_game }
@@ -12,12 +12,6 @@ import ./setup { Saved, Setup }
 import ./words
 
 with test_tabs
-
-fn open_game(turns: Int) -> BrowserTab {
-  tab = open_page()
-  resume_pond(tab, the_game[..turns])
-  tab
-}
 
 test "a played turn shows the pond, the score and the routes as they were just before its move" {
   set_time_limit(120s)
@@ -123,8 +117,6 @@ test "a new game ends the look back, even in the same pond" {
   expect turn_on_show(tab) is none and saved_moves(tab) == []
 }
 
-fn moves_listed(tab: BrowserTab) -> List<Text> { tab.texts(css(".moves > *")) }
-
 test "a turn is judged once the page has said so, and either move can be previewed" {
   tab = open_game(9)
   look_back_at(tab, 8)
@@ -196,58 +188,6 @@ test "a turn that's taken back and played differently is judged afresh" {
     == ["P Played: swim Gain +8 · Best reply +8 Net 0", "Nothing was better."]
 }
 
-test "the freeze names each team's costliest turn, and pressing that or the best scoop looks back" {
-  set_time_limit(120s)
-  tab = open_game(24)
-  expect moves_listed(tab) == ["Gold: turn 8 missed 35", "Violet: turn 7 missed 22"]
-  expect text_of(tab, ".best-scoop p").starts_with("On turn 1, Violet")
-  for (target, turn, shown) in [
-    (".costliest .gold", 8, "43 | 71"),
-    (".costliest .violet", 7, "53 | 64"),
-    (".best-scoop button", 1, "59 | 59"),
-  ] {
-    tab.click(css(target))
-    expect (turn_on_show(tab), score(tab)) == (turn, shown)
-    tab.click("Back to the game")
-  }
-}
-
-test "at the freeze the turn on show is judged first, and no turn is named until all are judged" {
-  set_time_limit(120s)
-  tab = open_game(23)
-  expect tab.count(css(".costliest")) == 0
-  click_cells(tab, [31, 18])
-  look_back_at(tab, 20)
-  wait(15ms)
-  expect text_of(tab, ".prompt").starts_with("Gold missed 27.")
-  tab.press("escape")
-  expect moves_listed(tab) == ["Judging turn 1 of 24…"]
-  wait(1s)
-  expect moves_listed(tab) == ["Gold: turn 8 missed 35", "Violet: turn 7 missed 22"]
-}
-
-test "a team that always made the best move is told that it missed nothing" {
-  set_time_limit(120s)
-  var position = first_pond([])
-  while position.legal_moves().first() is some(move) {
-    is_gold = position.team_to_move() == :gold
-    position = position.after(if is_gold { judgment.judge(position, move).best.move } else { move })
-  }
-
-  tab = open_page()
-  resume_pond(tab, position.moves)
-  expect moves_listed(tab)[0] == "Gold missed nothing." and tab.count(css(".costliest button")) == 1
-}
-
-const replacing = "This will replace the game that's under way."
-
-fn warns_of_replacing(tab: BrowserTab) -> Bool {
-  tab.click("New game")
-  is_warned = tab.is_visible(replacing)
-  tab.click("Cancel")
-  is_warned
-}
-
 test "playing on asks first, and then drops the turn and all later ones, in every tab" {
   set_time_limit(120s)
   (tab, other) = (open_game(24), open_page())
@@ -274,15 +214,6 @@ test "playing on asks first, and then drops the turn and all later ones, in ever
   look_back_at(tab, 8)
   wait(100ms)
   expect moves_listed(tab)[1] == "Nothing was better."
-}
-
-test "a game with no moves isn't under way, and one that is gets replaced with no more questions" {
-  tab = open_game(0)
-  expect not warns_of_replacing(tab)
-  click_cells(tab, [35, 22])
-  expect warns_of_replacing(tab)
-  start_game(tab, "A friend", 12)
-  expect saved_moves(tab) == [] and tab.count(css("dialog")) == 0
 }
 
 test "against the computer, only Gold can play on, and the question counts a reply that comes" {

@@ -50,20 +50,6 @@ test "a new game that's started while the computer thinks gets its own pond and 
   expect_shows(tab, after_reply(start, :schemer).survey)
 }
 
-test "a pond that doesn't exist can't be started, and canceling keeps the game" {
-  tab = open_page()
-  wait(2s)
-  tab.click("New game")
-  tab.click("A friend")
-  for number in ["0", "10000", "", "mud"] {
-    tab.type("Pond number", number)
-    expect tab.is_disabled("Dive in")
-  }
-
-  tab.click("Cancel")
-  expect turns_left(tab) == 23 and text_of(tab, ".matchup") == "Pond 1 · The Digger plays Violet"
-}
-
 test "Undo takes back a person's move, whether or not the computer has replied" {
   set_time_limit(120s)
   tab = open_page()

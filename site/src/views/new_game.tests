@@ -1,8 +1,8 @@
 import random
 import test_tabs { BrowserTab, css, wait }
 import ../helpers {
-  expect_shows, is_inside, open_page, point_at_cell, resume_pond, saved_moves, score, start_game,
-  text_of, turns_left, window_box,
+  click_cells, expect_shows, is_inside, open_game, open_page, point_at_cell, resume_pond,
+  saved_moves, score, start_game, text_of, turns_left, warns_of_replacing, window_box,
 }
 import ../rules/pond { swim }
 import ../rules/territory { Survey }
@@ -192,4 +192,27 @@ test "in any pond, the lead that the dialog gives is the lead that the game begi
 
     expect given == [line]
   }
+}
+
+test "a pond that doesn't exist can't be started, and canceling keeps the game" {
+  tab = open_page()
+  wait(2s)
+  tab.click("New game")
+  tab.click("A friend")
+  for number in ["0", "10000", "", "mud"] {
+    tab.type("Pond number", number)
+    expect tab.is_disabled("Dive in")
+  }
+
+  tab.click("Cancel")
+  expect turns_left(tab) == 23 and text_of(tab, ".matchup") == "Pond 1 · The Digger plays Violet"
+}
+
+test "a game with no moves isn't under way, and one that is gets replaced with no more questions" {
+  tab = open_game(0)
+  expect not warns_of_replacing(tab)
+  click_cells(tab, [35, 22])
+  expect warns_of_replacing(tab)
+  start_game(tab, "A friend", 12)
+  expect saved_moves(tab) == [] and tab.count(css("dialog")) == 0
 }
