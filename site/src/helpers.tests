@@ -214,9 +214,12 @@ pub fn saved_moves(tab: BrowserTab) -> List<Move> {
   json.decode<Saved>(tab.stored(:local, "game") else panic("nothing is saved")).moves
 }
 
-// Presses the chart's column for a turn, near its top, where there's seldom a bar.
+// Presses the top of a turn's column. It aims at the whole chart, since a bar may cover the column.
 pub fn look_back_at(tab: BrowserTab, turn: Int) {
-  tab.point_at(css(".chart .column:nth-of-type({turn})"), 5.0, 1.0)
+  chart = css(".chart .plot")
+  whole = tab.bounding_box(chart)
+  column = tab.bounding_box(css(".chart .column:nth-of-type({turn})"))
+  tab.point_at(chart, column.x - whole.x + column.width / 2.0, column.y - whole.y + 1.0)
   tab.pointer_down()
   tab.pointer_up()
 }

@@ -1,7 +1,7 @@
 import test_tabs { BoundingBox, css }
 import ../helpers {
-  Device, click_cells, first_pond, open_page, open_pond, resume_pond, text_of, turn_on_show,
-  turns_left,
+  Device, click_cells, first_pond, look_back_at, open_page, open_pond, resume_pond, score, text_of,
+  turn_on_show, turns_left,
 }
 import ../rules/game { paddling }
 import ../rules/judgment { the_game }
@@ -100,4 +100,15 @@ test "a mouse, a finger or the keys can press a turn, even one that left the tea
     expect turn_on_show(tab) == turn
     expect tab.count(css(".on-show:nth-of-type({turn})")) == 1
   }
+}
+
+test "pressing the top of a bar that reaches the top of the chart looks back at its turn" {
+  tab = open_pond()
+  click_cells(tab, [93, 80, 58, 43])
+  expect score(tab) == "70 | 50" and text_of(tab, ".scale text") == "+20 | +20 | 0"
+  bar = tab.bounding_box(css(".chart rect:nth-of-type(2)"))
+  expect (bar.y - tab.bounding_box(css(".chart .column:nth-of-type(2)")).y).abs() < 0.1
+
+  look_back_at(tab, 2)
+  expect turn_on_show(tab) == 2 and score(tab) == "64 | 53"
 }
