@@ -131,6 +131,16 @@ test "the better swim comes after the scoops, to preview and press, and the swit
   expect saved_moves(tab) == [scoop(35, 22), swim(29, 17)]
 }
 
+test "the switch turns the suggestions off and on in every tab, and leaves the game alone" {
+  first = open_pond()
+  click_cells(first, [35, 22])
+  second = open_page()
+  second.click("Suggest scoops")
+  expect text_of(first, ".found") == "You're finding your own." and score(first) == "51 | 68"
+  first.click("Suggest scoops")
+  expect text_of(second, ".found strong") == "+17 | +12 | +6 | +18"
+}
+
 test "a suggestion never shows the reply from an earlier turn, and on the last turn there's none" {
   tab = open_page()
   resume_pond(tab, paddling(22))

@@ -1,7 +1,7 @@
 import test_tabs { BrowserTab, css }
 import ./helpers {
-  canvas, expect_shows, open_page, open_pond, point_at_cell, resume_pond, save_unheard, text_of,
-  turns_left,
+  canvas, click_cells, expect_shows, open_page, open_pond, point_at_cell, resume_pond, save_unheard,
+  score, text_of, turns_left,
 }
 import ./rules/game { paddling }
 import ./rules/ponds
@@ -39,6 +39,19 @@ test "the rules open and close" {
     and tab.is_visible("Undo your last move")
   tab.click("Back to the pond")
   expect tab.count(css(".help")) == 0
+}
+
+test "N and ? open their dialogs, where U does nothing, and Escape closes them" {
+  tab = open_pond()
+  click_cells(tab, [35, 22])
+  for (key, title) in [("n", "Set up a game"), ("?", "How to play")] {
+    tab.press(key)
+    expect text_of(tab, "dialog h2") == title
+    tab.press("u")
+    expect text_of(tab, "dialog h2") == title and score(tab) == "51 | 68"
+    tab.press("escape")
+    expect tab.count(css("dialog")) == 0 and score(tab) == "51 | 68"
+  }
 }
 
 test "nothing breaks under random use" {

@@ -2,7 +2,7 @@
 import test_tabs { BrowserTab, css, wait }
 import ./helpers {
   canvas, is_inside, look_back_at, open_page, open_pond, pixel_of, pixels_per_cell, point_at_cell,
-  press_pixel, resume_pond, score, text_of, turns_left, window_box,
+  press_pixel, replacing, resume_pond, score, text_of, turns_left, window_box,
 }
 import ./rules/game { paddling }
 import ./rules/judgment { the_game }
@@ -143,4 +143,23 @@ test "at 844 by 390, 390 by 700 and 1280 by 800, the pond keeps its size" {
     tab.resize(width, height)
     expect (width, pixels_per_cell(tab) >= least_cell) == (width, true)
   }
+}
+
+test "in the shortest window, only the prompt gives the verdict, and Play again is beside it" {
+  set_time_limit(120s)
+  tab = open_page(has_touch_screen: true)
+  tab.resize(568, 280)
+  resume_pond(tab, paddling(24))
+  expect text_of(tab, ".prompt") == "The pond has frozen. A draw, at 59 each."
+  expect not tab.is_visible(css(".verdict h2"))
+
+  (button, prompt) = (tab.bounding_box("Play again"), tab.bounding_box(css(".prompt")))
+  expect is_inside(button, tab.bounding_box(css(".caption")))
+  expect button.x >= prompt.x + prompt.width
+
+  tab.tap("Play again")
+  expect tab.is_visible("Set up a game") and not tab.is_visible(replacing)
+  tab.tap("Cancel")
+  tab.resize(568, 337)
+  expect tab.is_visible(css(".verdict h2"))
 }

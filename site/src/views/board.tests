@@ -2,7 +2,7 @@
 import test_tabs { BrowserTab, TestColor, css, wait }
 import ../helpers {
   canvas, click_cells, first_pond, look_back_at, open_pond, open_sharp_pond, pixel_of,
-  pixels_per_cell, point_at_cell, resume_pond, text_of,
+  pixels_per_cell, point_at_cell, resume_pond, score, text_of, turns_left,
 }
 import ../reading { letter_on, number_on }
 import ../rules/game { paddling }
@@ -62,6 +62,24 @@ test "on Gold's turn, the number on a scoop is what it adds to Gold's lead" {
   before = first_pond([swim(65, 64)]).survey.lead(:gold)
   gain = first_pond([swim(65, 64), scoop(87, 73)]).survey.lead(:gold) - before
   expect before < 0 < gain and number_on(tab, 73) == "+{gain}"
+}
+
+test "a beetle can climb a bank only once it's walled in, and then all six are tagged" {
+  set_time_limit(120s)
+  tab = open_sharp_pond()
+  click_cells(tab, [13, 23, 57, 56, 14, 24, 56, 57, 38, 37, 57, 56])
+  expect score(tab) == "60 | 60"
+  click_cells(tab, [36, 35])
+  expect score(tab) == "60 | 60" and turns_left(tab) == 18
+
+  click_cells(tab, [51, 50, 56, 57])
+  expect score(tab) == "61 | 56"
+  click_cells(tab, [36])
+  wait(1s)
+  banks: List<Cell> = [23, 24, 35, 37, 49, 50]
+  expect banks.map(cell => number_on(tab, cell)) == ["+7", "+6", "+36", "+1", "+30", "0"]
+  click_cells(tab, [35])
+  expect score(tab) == "44 | 75"
 }
 
 test "each letter on the pond marks the scoop that has that letter in the list" {

@@ -74,3 +74,27 @@ test "a team that always made the best move is told that it missed nothing" {
   resume_pond(tab, position.moves)
   expect moves_listed(tab)[0] == "Gold missed nothing." and tab.count(css(".costliest button")) == 1
 }
+
+test "the last turn can be a team's costliest, and neither of its moves has a reply" {
+  set_time_limit(120s)
+  tab = open_game(23)
+  click_cells(tab, [86, 72])
+  wait(1s)
+  expect text_of(tab, ".verdict h2") == "Violet wins, 79 to 32"
+  expect moves_listed(tab) == ["Gold: turn 24 missed 42", "Violet: turn 7 missed 22"]
+
+  tab.click(css(".costliest .gold"))
+  expect turn_on_show(tab) == 24 and score(tab) == "40 | 77"
+  expect moves_listed(tab)
+    == ["P Played: swim Gain −10 · No reply Net −10", "B Best: swim Gain +32 · No reply Net +32"]
+}
+
+test "swimming to and fro is a draw with no scoop of the game, and the earliest turns cost most" {
+  set_time_limit(120s)
+  tab = open_pond()
+  for _ in 0..6 { click_cells(tab, [65, 66, 57, 56, 66, 65, 56, 57]) }
+  wait(1s)
+  expect text_of(tab, ".verdict h2") == "A draw, at 59 each"
+  expect text_of(tab, ".best-scoop p") == "No scoop gained anything this time."
+  expect moves_listed(tab) == ["Gold: turn 2 missed 24", "Violet: turn 1 missed 23"]
+}
