@@ -4,6 +4,7 @@ import test_tabs { BoundingBox, BrowserTab, TestColor, css, open_blank_tab, wait
 import ./rules/game { Game }
 import ./rules/grid { Cell }
 import ./rules/judgment { the_game }
+import ./rules/opponent { Skill }
 import ./rules/pond { Move }
 import ./rules/ponds
 import ./rules/territory { Owner, Survey }
@@ -208,6 +209,11 @@ pub fn save_unheard(tab: BrowserTab, saved: Saved) {
 // The game in pond 1 after these moves.
 pub fn first_pond(moves: [Move]) -> Game {
   game.replay(ponds.numbered(1), moves) else panic("a move is illegal")
+}
+
+// The game in pond 1 once a rival has made its move.
+pub fn after_reply(position: Game, skill: Skill) -> Game {
+  position.after(opponent.choose(position, skill, 1) else panic("there's no move"))
 }
 
 pub fn saved_moves(tab: BrowserTab) -> List<Move> {
