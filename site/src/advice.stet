@@ -40,7 +40,7 @@ task weigh_suggestions {
   restart on play.version, @suggestions
 
   @weighed = []
-  (version, game) = (play.version, play.saved_after(play.current.moves.size))
+  (version, game) = (play.version, play.as_saved)
   for move in @suggestions.map(found => found.move) {
     found = await judge.weigh(game, move)
     @weighed.push((version, found))

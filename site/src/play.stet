@@ -1,33 +1,19 @@
 // The game that's being played, and the computer's turns in it.
-import storage
-import widgets/toasts
-import ./alarm
 import ./rules/game { Game }
 import ./rules/grid
 import ./rules/pond { Move, Team }
 import ./rules/story
 import ./setup { Saved, Setup }
+import ./sharing { Author }
 import ./thinker
 
 // The computer lets the last move's ripple spread before it makes its own.
 const pause_before_reply = 1500ms
 
-// A tab that opens on a spoiled save gives the others this long to put it right, before it says so.
-const pause_before_report = 1s
+pub var settings = sharing.saved.settings
+pub var current = sharing.saved.resume()
 
-// The slot keeps a copy of a save that it can't read, as "game.unread".
-live saved =
-  storage.slot("game", Saved {}, from_text: setup.read_save, on.outside_change: follow_other_tab())
-
-live is_save_lost = @saved.found is none or @saved.is_unreadable
-
-// A tab isn't always told that the save has gone, so it looks when another raises the alarm.
-live alarms = storage.watch(alarm.key, on.outside_change: @saved.read_again())
-
-pub var settings = @saved.value.settings
-pub var current = @saved.value.resume()
-
-live own_game = saved_after(@current.moves.size)
+pub live as_saved: Saved = saved_after(@current.moves.size)
 
 // This counts the changes to the game, so that what was begun before one can be dropped.
 pub var version = 0
@@ -71,60 +57,34 @@ pub fn look_at(turn: Int) {
 pub fn stop_looking_back() { @past_turn = none }
 
 pub fn start(chosen: Setup) {
-  alarm.call_off()
-  @settings = chosen
-  show(Game(chosen.starting_pond()))
+  sharing.save_new_game(chosen)
+  load(chosen, Game(chosen.starting_pond()))
 }
 
 // Makes a person's move.
 pub fn make(move: Move) {
-  if @can_move and @current.allows(move) { choose(@current.after(move)) }
+  if @can_move and @current.allows(move) { save_and_load(@current.after(move), :person) }
 }
 
 pub fn undo() {
-  if @can_undo and @persons_last_turn is some(kept) { choose(saved_after(kept).resume()) }
+  if @can_undo and @persons_last_turn is some(kept) {
+    save_and_load(saved_after(kept).resume(), :person)
+  }
 }
 
 // Drops the turn on show, and all later ones.
 pub fn play_on() {
-  if @can_play_on { choose(@shown) }
+  if @can_play_on { save_and_load(@shown, :person) }
 }
 
-// What a person chooses is every tab's game, even after an alarm.
-fn choose(take next: Game) {
-  alarm.call_off()
-  go_on_to(next)
+// The change is dropped if this tab turns out to be behind another.
+fn save_and_load(take next: Game, author: Author) {
+  changed = Saved { settings: @settings, moves: next.moves }
+  if sharing.try_save(changed, author) { load(@settings, next) }
 }
 
-// A tab that was asleep may have missed another's saves. What it worked out from the older game is
-// then dropped, and it catches up instead.
-fn go_on_to(take next: Game) {
-  (known, is_keeping) = (copy @saved.value, is_keeping_game())
-  @saved.read_again()
-  is_up_to_date = @saved.found is none or @saved.value == known
-  if is_up_to_date or is_keeping { show(next) } else { follow_other_tab() }
-}
-
-fn show(take next: Game) {
-  @saved.set(Saved { settings: @settings, moves: next.moves })
-  take_up(@settings, next)
-}
-
-// If the save has been erased or spoiled, this tab's game may be the only copy, so it stays.
-fn is_keeping_game() -> Bool { alarm.is_raised() and not @own_game.is_untouched() }
-
-fn follow_other_tab() {
-  latest = @saved.found else return
-  if not is_keeping_game() {
-    alarm.dismiss()
-    take_up(latest.settings, latest.resume())
-  } else if latest.is_untouched() {
-    // A new tab began afresh before this one could answer it.
-    @saved.set(@own_game)
-  }
-}
-
-fn take_up(take chosen: Setup, take next: Game) {
+// Makes this the tab's game, and leaves the save alone.
+pub fn load(take chosen: Setup, take next: Game) {
   if @past_turn is some(turn) and not saved_after(turn).leads_to(chosen, next.moves) {
     stop_looking_back()
   }
@@ -134,33 +94,12 @@ fn take_up(take chosen: Setup, take next: Game) {
   @version += 1
 }
 
-// A tab that has a game saves it again. One that opened with none waits for another to do that.
-task mend_lost_save {
-  run while @is_save_lost
-
-  alarm.raise()
-  if @own_game != Saved {} {
-    // The slot only replaces a spoiled save, and keeps its copy, when it's given a different value.
-    if @saved.is_unreadable { @saved.set(Saved {}) }
-    @saved.set(@own_game)
-    return
-  }
-
-  await sleep(pause_before_report)
-  if not @saved.is_unreadable { return }
-  toasts.show(
-    "The saved game couldn't be read, so this is a new one.",
-    kind: :warning,
-    duration: 0s,
-  )
-}
-
 task reply {
   run while @is_computers_turn
   restart on @version
 
   skill = @settings.rival.skill else panic("every rival but a friend has a skill")
-  (position, game) = (@current, @own_game)
+  (position, game) = (@current, @as_saved)
   await sleep(pause_before_reply)
-  go_on_to(position.after(await thinker.reply_to(game, skill)))
+  save_and_load(position.after(await thinker.reply_to(game, skill)), :computer)
 }

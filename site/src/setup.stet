@@ -65,9 +65,6 @@ pub fn Saved.resume(self) -> Game {
   game.replay(@settings.starting_pond(), @moves) else panic("a save is checked as it's read")
 }
 
-// Whether the page could have come to this by itself, from no save. The computer opens that game.
-pub fn Saved.is_untouched(self) -> Bool { @settings == Setup {} and @moves.size <= 1 }
-
 // Whether a game with these settings and moves is this one, or went on from it.
 pub fn Saved.leads_to(self, settings: Setup, moves: [Move]) -> Bool {
   claim result == (settings == @settings and every at, move in @moves { moves.get(at) == move })
