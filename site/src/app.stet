@@ -4,6 +4,7 @@ import widgets/shortcuts { Command }
 import widgets/toasts
 import ./hand
 import ./judge { Judge }
+import ./lookback
 import ./play
 import ./thinker { Thinker }
 import ./views/board { Board }
@@ -44,7 +45,7 @@ var shows_help = false
 
 fn run(chosen: Action) {
   match chosen {
-    :let_go => if play.past_turn is none { hand.let_go() } else { play.stop_looking_back() }
+    :let_go => if lookback.is_on { lookback.stop() } else { hand.let_go() }
     :undo => play.undo()
     :new_game => @is_setting_up = true
     :help => @shows_help = true
@@ -57,11 +58,7 @@ fn use_shortcut(event: KeyEvent) {
 }
 
 view Page() {
-  <main
-    class="game dark"
-    class.looking-back={play.past_turn is not none}
-    on.keydown={use_shortcut(event)}
-  >
+  <main class="game dark" class.looking-back={lookback.is_on} on.keydown={use_shortcut(event)}>
     <header class="masthead">
       <h1>"Beetles Raise the Banks"</h1>
       <p>
@@ -71,13 +68,13 @@ view Page() {
     <div id="stage" class="stage">
       <Score/>
       <Board/>
-      if play.past_turn is some(number) { <Steps number={number}/> }
-      if play.shown.is_frozen() { <Verdict on.again={run(:new_game)}/> }
+      if lookback.past_turn is some(number) { <Steps number={number}/> }
+      if lookback.position.is_frozen() { <Verdict on.again={run(:new_game)}/> }
       <Caption/>
     </div>
     <aside class="notes">
       <div id="panel" tabindex="-1">
-        if play.past_turn is some(number) {
+        if lookback.past_turn is some(number) {
           <Comparison number={number}/>
         } else if play.current.is_frozen() {
           <CostliestTurns/>

@@ -4,14 +4,33 @@ import ./advice
 import ./hand
 import ./judge
 import ./play
+import ./rules/game { Game }
+import ./rules/grid
 import ./rules/judgment { Judgment, Weighed }
+import ./rules/pond { Move }
 import ./rules/story { Turn }
-import ./setup { Saved }
+import ./setup { Saved, Setup }
 
 pub table Side | letter: Str | title: Str {
   played       | "P"         | "Played"
   best         | "B"         | "Best"
 }
+
+// The played turn that's being looked back at, counted from 1.
+pub var past_turn: Int? = none
+
+pub live is_on: Bool = @past_turn is not none
+
+// The position that the page shows. Looking back, it's the one just before that turn's move.
+pub live position: Game = if @past_turn is some(number) {
+  play.saved_after(number - 1).resume()
+} else {
+  play.current
+}
+
+// No turn follows the freeze, so nothing is settling then.
+pub live settling =
+  grid.cells.filter(cell => @position.is_settling(cell) and not @position.is_frozen())
 
 // Each is kept under the game up to the end of its turn, so it can't be taken for another game's.
 var judgments = Map<Saved, Judgment>()
@@ -19,21 +38,30 @@ var judgments = Map<Saved, Judgment>()
 // Which of the turn's two moves is being previewed.
 pub var choice: Side? = none
 
-pub live turn: Turn? = play.past_turn.map(number => play.turns[number - 1])
-pub live judged: Judgment? = judgment_of(try play.past_turn)
+pub live turn: Turn? = @past_turn.map(number => play.turns[number - 1])
+pub live judged: Judgment? = judgment_of(try @past_turn)
 
 pub live chosen: Weighed? = match try @choice {
   :played => @judged?.played
   :best => @judged?.best
 }
 
-pub live preview: Turn? = @chosen.map(weighed => Turn(play.shown, weighed.move))
+pub live preview: Turn? = @chosen.map(weighed => Turn(@position, weighed.move))
 
 fn judgment_of(number: Int) -> Judgment? { @judgments.get(play.saved_after(number)) }
 
 pub fn step_to(number: Int) {
   @choice = none
-  play.look_at(number)
+  if 1 <= number <= play.current.moves.size { @past_turn = number }
+}
+
+pub fn stop() { @past_turn = none }
+
+// The game is about to become this one. The turn stays on show only if nothing up to it changes.
+pub fn stop_unless_kept(settings: Setup, moves: [Move]) {
+  if @past_turn is some(number) and not play.saved_after(number).leads_to(settings, moves) {
+    stop()
+  }
 }
 
 pub fn visit(number: Int) {
@@ -65,7 +93,7 @@ fn judged_in_a_row() -> List<Judgment> {
 pub live is_all_judged = @judged_so_far.size == play.current.moves.size
 
 // The game up to the end of the turn that's to be judged now. The turn on show comes first.
-live next_to_judge: Saved? = match play.past_turn {
+live next_to_judge: Saved? = match @past_turn {
   some(number) if @judged is none => play.saved_after(number)
   _ if play.current.is_frozen() and not @is_all_judged => play.saved_after(@judged_so_far.size + 1)
   else => none

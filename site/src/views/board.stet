@@ -56,7 +56,7 @@ fn move_cursor(right: Int, down: Int) {
 
 fn animate(canvas: HTMLCanvasElement) {
   var easel = scene.easel_for(canvas) else return
-  var motion = Motion(play.shown), last_turn_shown = play.past_turn
+  var motion = Motion(lookback.position), last_turn_shown = lookback.past_turn
   var last_frame = await Window.next_frame()
   loop {
     now = await Window.next_frame()
@@ -65,14 +65,14 @@ fn animate(canvas: HTMLCanvasElement) {
     is_still = Window.matches_media("(prefers-reduced-motion: reduce)")
 
     // So is a jump to another turn, or its marks would lie over a pond that the game never had.
-    is_at_once = is_still or play.past_turn != last_turn_shown
-    motion.advance(play.shown, if is_at_once { 60.0 } else { (now - last_frame) / 1000.0 })
-    if play.past_turn is not none { motion.clear_ice() }
+    is_at_once = is_still or lookback.past_turn != last_turn_shown
+    motion.advance(lookback.position, if is_at_once { 60.0 } else { (now - last_frame) / 1000.0 })
+    if lookback.is_on { motion.clear_ice() }
     last_frame = now
-    last_turn_shown = play.past_turn
+    last_turn_shown = lookback.past_turn
     seconds = if is_still { 0.0 } else { now / 1000.0 }
     easel.draw(motion, seconds)
-    for cell in play.settling { marks.draw_settling(easel.pen, cell) }
+    for cell in lookback.settling { marks.draw_settling(easel.pen, cell) }
     match lookback.turn {
       some(turn) => draw_past_marks(easel.pen, turn, seconds)
       none => draw_marks(easel.pen, seconds)

@@ -1,5 +1,6 @@
 // The two lines under the pond: what just happened, and what to do next.
 import ../advice
+import ../computer
 import ../hand
 import ../lookback
 import ../play
@@ -24,8 +25,8 @@ fn news() -> Text {
 fn prompt() -> Text {
   if lookback.preview is some(turn) { return words.forecast(turn) }
   if lookback.judged is some(judged) { return words.finding(judged) }
-  if play.past_turn is not none { return words.judging }
-  if play.is_computers_turn { return "{play.settings.rival.title} is sizing up the mud…" }
+  if lookback.is_on { return words.judging }
+  if computer.is_to_move { return "{play.settings.rival.title} is sizing up the mud…" }
   if (advice.preview else hand.preview) is some(turn) { return words.forecast(turn) }
   if hand.options.first() is some(option) { return words.where_to(option.move.kind) }
   if hand.chosen is some(cell) { return words.refusal(play.current, cell) }

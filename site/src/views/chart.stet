@@ -47,7 +47,7 @@ pub view Chart() {
   }
 
   fn start_reading() {
-    if play.past_turn is some(number) { @chosen = number - 1 } else { step(:last) }
+    if lookback.past_turn is some(number) { @chosen = number - 1 } else { step(:last) }
   }
 
   fn press(turn: Size) {
@@ -80,7 +80,7 @@ pub view Chart() {
         for turn in 0..@leads.size {
           <path
             class="column"
-            class.on-show={play.past_turn == turn + 1}
+            class.on-show={lookback.past_turn == turn + 1}
             d="M {turn * turn_width} {-half_height} h {turn_width} V {half_height} h {-turn_width} z"
           />
         }

@@ -1,5 +1,6 @@
 // What each depth of mud costs, and how the race goes to the cell that's pointed at.
 import ../hand
+import ../lookback
 import ../play
 import ../rules/mud
 import ../words
@@ -17,8 +18,8 @@ pub view Legend() {
     </ul>
     <p class="race" aria-live="polite">
       if hand.inspected is some(cell) {
-        {words.race(play.shown.survey, cell)}
-        if play.settling.has(cell) { " Its mud is settling." }
+        {words.race(lookback.position.survey, cell)}
+        if lookback.settling.has(cell) { " Its mud is settling." }
       } else {
         "Point at any cell to see both teams' quickest routes to it."
       }

@@ -14,7 +14,7 @@ pub view Steps(number: Int) {
       <button disabled={number == play.turns.size} on.click={lookback.step_to(number + 1)}>
         "Later"
       </button>
-      <button class="primary" on.click={play.stop_looking_back()}>"Back to the game"</button>
+      <button class="primary" on.click={lookback.stop()}>"Back to the game"</button>
     </div>
   </nav>
 }

@@ -1,19 +1,20 @@
 // How much each team holds, and how long is left.
+import ../lookback
 import ../play
 import ../rules/pond { Team }
 import ../words
 
 pub view Score() {
-  live survey = play.shown.survey
+  live survey = lookback.position.survey
 
   <section class="score" aria-label="Score">
     <Tally team={:gold}/>
     <p class="countdown">
       <strong>
-        if play.shown.is_frozen() {
+        if lookback.position.is_frozen() {
           "Frozen"
         } else {
-          "{play.shown.turns_left().with_noun("turn", "turns")} to the freeze"
+          "{lookback.position.turns_left().with_noun("turn", "turns")} to the freeze"
         }
       </strong>
       <small>"{@survey.held_by(none)} neutral"</small>
@@ -28,10 +29,10 @@ pub view Score() {
 }
 
 view Tally(team: Team) {
-  live is_to_move = not play.shown.is_frozen() and play.shown.team_to_move() == team
+  live is_to_move = not lookback.position.is_frozen() and lookback.position.team_to_move() == team
 
   <p class="tally {team.name}" class.to-move={@is_to_move}>
-    <strong>{play.shown.survey.held_by(team)}</strong>
+    <strong>{lookback.position.survey.held_by(team)}</strong>
     <span>{words.team_name(team)}</span>
   </p>
 }
