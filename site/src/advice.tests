@@ -51,8 +51,8 @@ test "a swim is suggested only when it beats every scoop" {
   while cases_seen.size < 2 {
     ranked = search.ranked_moves(position)
     best = ranked[0]
-    is_better = ranked.all(rated => rated.move.kind == :swim or rated.swing < best.swing)
-    expect tab.texts(css(".found strong"))[3..] == if is_better { ["+{best.swing}"] } else { [] }
+    is_better = ranked.all(rated => rated.move.kind == :swim or rated.gain < best.gain)
+    expect tab.texts(css(".found strong"))[3..] == if is_better { ["+{best.gain}"] } else { [] }
     cases_seen.add(is_better)
     click_cells(tab, [best.move.from, best.move.to])
     position = position.after(best.move)
@@ -191,7 +191,7 @@ test "when no swim gains anything either, nothing is suggested" {
     ],
   }
 
-  expect search.best_swim(stalled.resume())?.swing == 0
+  expect search.best_swim(stalled.resume())?.gain == 0
   tab = open_page()
   resume(tab, stalled)
   expect text_of(tab, ".found") == "No scoop gains anything just now. Try a swim."

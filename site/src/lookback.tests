@@ -303,7 +303,7 @@ test "the same move is judged afresh when only the head start has changed" {
     expect turn_on_show(tab) is none
     look_back_at(tab, 1)
     wait(100ms)
-    gain = Turn(Saved { settings }.resume(), swim(65, 64)).swing()
+    gain = Turn(Saved { settings }.resume(), swim(65, 64)).gain()
     expect moves_listed(tab)[0].starts_with("P Played: swim Gain {words.signed(gain)} ")
     gains.add(gain)
   }

@@ -84,12 +84,12 @@ pub fn changing_hands(turn: Turn) -> Text {
 }
 
 pub fn best_reply(weighed: Weighed) -> Text {
-  weighed.reply.map(reply => "Best reply {signed(reply.swing)}") else "No reply"
+  weighed.reply.map(reply => "Best reply {signed(reply.gain)}") else "No reply"
 }
 
 pub fn answer(weighed: Weighed, team: Team) -> Text {
   reply = weighed.reply else return "The pond freezes next, so there's no reply."
-  "{team_name(team.other())}'s best reply is the {reply.move.kind.name} marked R, for {signed(reply.swing)}."
+  "{team_name(team.other())}'s best reply is the {reply.move.kind.name} marked R, for {signed(reply.gain)}."
 }
 
 pub const judging = "Judging this turn…"

@@ -34,8 +34,8 @@ pub fn draw_settling(pen: Pen, cell: Cell) {
 
 // A place where the move could end, with what it would add to the lead.
 pub fn draw_option(pen: Pen, option: Rated) {
-  color = if option.swing > 0 { paper } else if option.swing < 0 { "#ffab9c" } else { "#9db8bf" }
-  draw_tag(pen, center_of(option.move.to), words.signed(option.swing), color)
+  color = if option.gain > 0 { paper } else if option.gain < 0 { "#ffab9c" } else { "#9db8bf" }
+  draw_tag(pen, center_of(option.move.to), words.signed(option.gain), color)
 }
 
 pub fn draw_suggestion(pen: Pen, move: Move, letter: Str) {

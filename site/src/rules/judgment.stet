@@ -1,21 +1,22 @@
 // What a move is worth once the other team has answered it, and which move was worth the most.
 import ./game { Game }
 import ./pond { Move, Team }
-import ./search { Rated, true_swing }
+import ./search { Rated, true_gain }
 
 // `reply` is the answer that gains the most. The last turn has none.
 pub data Weighed { move: Move, gain: Int, reply: Rated? }
 
-pub fn Weighed.net(self) -> Int { @gain - (@reply?.swing else 0) }
+// What's left of the move's gain once the other team has made its best reply.
+pub fn Weighed.net(self) -> Int { @gain - (@reply?.gain else 0) }
 
 // Whether these are the figures that really playing the move, and then its best reply, gives.
 pub spec fn is_true(game: Game, weighed: Weighed) -> Bool {
   if not game.allows(weighed.move) { return false }
   next = game.after(weighed.move)
-  if weighed.gain != true_swing(game, weighed.move) { return false }
+  if weighed.gain != true_gain(game, weighed.move) { return false }
   reply = weighed.reply else return next.moves.size == 24
-  next.allows(reply.move) and reply.swing == true_swing(next, reply.move) and every other: Move {
-    if next.allows(other) { true_swing(next, other) <= reply.swing }
+  next.allows(reply.move) and reply.gain == true_gain(next, reply.move) and every other: Move {
+    if next.allows(other) { true_gain(next, other) <= reply.gain }
   }
 }
 
@@ -29,24 +30,32 @@ pub fn weigh(game: Game, move: Move) -> Weighed {
   spec end = if result.reply is some(reply) { next.after(reply.move) } else { next }
   claim result.net() == end.survey.lead(team) - game.survey.lead(team)
 
-  reply = search.ranked_moves(game.after(move)).first()
-  Weighed { move, gain: search.rate(game, move).swing, reply }
+  weigh_rated(game, search.rate(game, move))
+}
+
+// The same, for a move whose gain is known already.
+pub fn weigh_rated(game: Game, rated: Rated) -> Weighed {
+  proved require game.allows(rated.move) and rated.gain == true_gain(game, rated.move)
+  claim result.move == rated.move and is_true(game, result)
+
+  reply = search.ranked_moves(game.after(rated.move)).first()
+  Weighed { move: rated.move, gain: rated.gain, reply }
 }
 
 // Whether the other team can hold the move to this net, or less.
 spec fn nets_at_most(game: Game, move: Move, net: Int) -> Bool {
   require game.allows(move)
 
-  (gain, next) = (true_swing(game, move), game.after(move))
+  (gain, next) = (true_gain(game, move), game.after(move))
   if next.moves.size == 24 { return gain <= net }
-  any reply: Move { next.allows(reply) and gain - true_swing(next, reply) <= net }
+  any reply: Move { next.allows(reply) and gain - true_gain(next, reply) <= net }
 }
 
 // A move that gains more wins a tie, so it has to net less.
 spec fn is_no_better(game: Game, move: Move, best: Weighed) -> Bool {
   require game.allows(move)
 
-  nets_at_most(game, move, best.net() - if true_swing(game, move) > best.gain { 1 } else { 0 })
+  nets_at_most(game, move, best.net() - if true_gain(game, move) > best.gain { 1 } else { 0 })
 }
 
 spec fn is_best(game: Game, best: Weighed) -> Bool {
@@ -65,7 +74,7 @@ pub type Search {
   threats: List<Move>,
 }
   claim every rated in @ranked {
-    @game.allows(rated.move) and rated.swing == true_swing(@game, rated.move)
+    @game.allows(rated.move) and rated.gain == true_gain(@game, rated.move)
   }
   claim every move: Move {
     if @game.allows(move) {
@@ -108,13 +117,13 @@ fn beats(net: Int, gain: Int, best: Weighed) -> Bool {
 // One reply that's strong enough rules a move out, and the same few answer nearly every move. So
 // trying those first spares trying a couple of hundred.
 fn is_refuted(game: Game, rated: Rated, threats: [Move], best: Weighed) -> Bool {
-  proved require game.allows(rated.move) and rated.swing == true_swing(game, rated.move)
+  proved require game.allows(rated.move) and rated.gain == true_gain(game, rated.move)
   claim if result { is_no_better(game, rated.move, best) }
 
   next = game.after(rated.move)
   threats.any(
     threat => next.allows(threat)
-      and not beats(rated.swing - search.rate(next, threat).swing, rated.swing, best)
+      and not beats(rated.gain - search.rate(next, threat).gain, rated.gain, best)
   )
 }
 

@@ -17,7 +17,7 @@ fn before_turn(turn: Int) -> Game {
 fn judged(turn: Int) -> Judgment { judge(before_turn(turn), the_game[turn - 1]) }
 
 fn figures(weighed: Weighed) -> (Int, Int?, Int) {
-  (weighed.gain, weighed.reply?.swing, weighed.net())
+  (weighed.gain, weighed.reply?.gain, weighed.net())
 }
 
 test "turn 8 missed a swim, and turn 9 a scoop that gains nothing" {

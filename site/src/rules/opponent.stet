@@ -1,8 +1,9 @@
 // How the computer chooses its move.
 import random
 import ./game { Game, always_has_a_swim }
+import ./judgment
 import ./pond { Move }
-import ./search { Rated, true_swing }
+import ./search { Rated, true_gain }
 
 pub type Skill = dabbler | digger | schemer
 
@@ -40,7 +41,7 @@ pub fn choose(game: Game, skill: Skill, seed: Int) -> Move? {
 
   claim if skill == :digger and result is some(chosen) {
     every move: Move {
-      if game.allows(move) { true_swing(game, move) <= true_swing(game, chosen) }
+      if game.allows(move) { true_gain(game, move) <= true_gain(game, chosen) }
     }
   }
 
@@ -66,16 +67,15 @@ pub fn choose(game: Game, skill: Skill, seed: Int) -> Move? {
       shortlist[rng.below(shortlist.size)].move
     }
     :digger => shortlist[0].move
-    :schemer => shortlist.max_by(rated => swing_after_reply(game, rated))?.move
+    :schemer => shortlist.max_by(rated => net_of(game, rated))?.move
   }
 }
 
-// What's left of a move's gain once the other team has made its best reply.
-fn swing_after_reply(game: Game, rated: Rated) -> Int {
-  proved require game.allows(rated.move) and rated.swing == true_swing(game, rated.move)
+// A move's net is the most that it's sure of.
+fn net_of(game: Game, rated: Rated) -> Int {
+  proved require game.allows(rated.move) and rated.gain == true_gain(game, rated.move)
   claim every gain: Int { is_sure_of(game, rated.move, gain) == (gain <= result) }
 
   proof if not game.after(rated.move).is_frozen() { always_has_a_swim(game.after(rated.move)) }
-  reply = search.ranked_moves(game.after(rated.move)).first() else return rated.swing
-  rated.swing - reply.swing
+  judgment.weigh_rated(game, rated).net()
 }

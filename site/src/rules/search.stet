@@ -3,10 +3,10 @@
 import ./game { Game }
 import ./pond { Move }
 
-// `swing` is how much the move adds to the lead of the team that makes it.
-pub data Rated { move: Move, swing: Int }
+// `gain` is how much the move adds to the lead of the team that makes it.
+pub data Rated { move: Move, gain: Int }
 
-pub spec fn true_swing(game: Game, move: Move) -> Int {
+pub spec fn true_gain(game: Game, move: Move) -> Int {
   require game.allows(move)
 
   team = game.team_to_move()
@@ -15,21 +15,19 @@ pub spec fn true_swing(game: Game, move: Move) -> Int {
 
 pub fn rate(game: Game, move: Move) -> Rated {
   require game.allows(move)
-  claim result.move == move and result.swing == true_swing(game, move)
+  claim result.move == move and result.gain == true_gain(game, move)
 
-  Rated { move, swing: game.survey.swing(game.survey.after(move), game.team_to_move()) }
+  Rated { move, gain: game.survey.gain(game.survey.after(move), game.team_to_move()) }
 }
 
 // Every legal move, with the best first.
 pub fn ranked_moves(game: Game) -> List<Rated> {
   claim every rated in result {
-    game.allows(rated.move) and rated.swing == true_swing(game, rated.move)
+    game.allows(rated.move) and rated.gain == true_gain(game, rated.move)
   }
 
   claim every move: Move {
-    if game.allows(move) {
-      result.size > 0 and true_swing(game, move) <= result[0].swing
-    }
+    if game.allows(move) { result.size > 0 and true_gain(game, move) <= result[0].gain }
   }
 
   claim every move: Move {
@@ -40,10 +38,10 @@ pub fn ranked_moves(game: Game) -> List<Rated> {
 
   claim result.all_distinct(rated => rated.move)
   claim every later in 0..result.size {
-    every earlier in 0..later { result[earlier].swing >= result[later].swing }
+    every earlier in 0..later { result[earlier].gain >= result[later].gain }
   }
 
-  game.legal_moves().map(move => rate(game, move)).sorted_by(rated => -rated.swing)
+  game.legal_moves().map(move => rate(game, move)).sorted_by(rated => -rated.gain)
 }
 
 spec fn overlap(a: Move, b: Move) -> Bool {
@@ -53,7 +51,7 @@ spec fn overlap(a: Move, b: Move) -> Bool {
 spec fn are_in_order_and_apart(list: [Rated]) -> Bool {
   every later in 0..list.size {
     every earlier in 0..later {
-      list[earlier].swing >= list[later].swing and not overlap(list[earlier].move, list[later].move)
+      list[earlier].gain >= list[later].gain and not overlap(list[earlier].move, list[later].move)
     }
   }
 }
@@ -61,11 +59,11 @@ spec fn are_in_order_and_apart(list: [Rated]) -> Bool {
 // The scoops that gain the most. No two share a cell, so that each is a different idea.
 pub fn best_earthworks(game: Game, most: Size) -> List<Rated> {
   claim every rated in result {
-    rated.move.kind == :scoop and game.allows(rated.move) and true_swing(game, rated.move) > 0
+    rated.move.kind == :scoop and game.allows(rated.move) and true_gain(game, rated.move) > 0
   }
 
   claim result.size <= most
-  claim every rated in result { rated.swing == true_swing(game, rated.move) }
+  claim every rated in result { rated.gain == true_gain(game, rated.move) }
   claim are_in_order_and_apart(result)
   claim terminates
   claim never panics
@@ -73,17 +71,17 @@ pub fn best_earthworks(game: Game, most: Size) -> List<Rated> {
   // A scoop that gains something is left out only if it overlaps one that's as good, or if the list
   // is full of ones that are.
   claim every move: Move {
-    if move.kind == :scoop and game.allows(move) and true_swing(game, move) > 0 {
-      gain = true_swing(game, move)
-      (any rated in result { rated.swing >= gain and overlap(rated.move, move) })
-        or (result.size == most and every rated in result { rated.swing >= gain })
+    if move.kind == :scoop and game.allows(move) and true_gain(game, move) > 0 {
+      gain = true_gain(game, move)
+      (any rated in result { rated.gain >= gain and overlap(rated.move, move) })
+        or (result.size == most and every rated in result { rated.gain >= gain })
     }
   }
 
   // So nobody who takes the first one misses a better scoop, and an empty list means there's none.
   claim every move: Move {
-    if most > 0 and move.kind == :scoop and game.allows(move) and true_swing(game, move) > 0 {
-      result.size > 0 and true_swing(game, move) <= result[0].swing
+    if most > 0 and move.kind == :scoop and game.allows(move) and true_gain(game, move) > 0 {
+      result.size > 0 and true_gain(game, move) <= result[0].gain
     }
   }
 
@@ -93,15 +91,15 @@ pub fn best_earthworks(game: Game, most: Size) -> List<Rated> {
     // What's chosen is as good as all that's to come, and stands in for each scoop that was passed.
     invariant chosen.size <= most and are_in_order_and_apart(chosen)
     invariant every kept in chosen {
-      every rest in at..ranked.size { kept.swing >= ranked[rest].swing }
+      every rest in at..ranked.size { kept.gain >= ranked[rest].gain }
     }
 
     invariant every seen in ranked[..at] {
       seen.move.kind == :swim
-        or any kept in chosen { kept.swing >= seen.swing and overlap(kept.move, seen.move) }
+        or any kept in chosen { kept.gain >= seen.gain and overlap(kept.move, seen.move) }
     }
 
-    if chosen.size == most or rated.swing <= 0 { break }
+    if chosen.size == most or rated.gain <= 0 { break }
     if rated.move.kind == :scoop and not chosen.any(other => share_a_cell(other.move, rated.move)) {
       chosen.push(rated)
     }
@@ -120,12 +118,12 @@ pub fn best_swim(game: Game) -> Rated? {
   claim never panics
   claim every move: Move {
     if move.kind == :swim and game.allows(move) {
-      result is some(best) and true_swing(game, move) <= best.swing
+      result is some(best) and true_gain(game, move) <= best.gain
     }
   }
 
   claim if result is some(best) {
-    best.move.kind == :swim and game.allows(best.move) and true_swing(game, best.move) == best.swing
+    best.move.kind == :swim and game.allows(best.move) and true_gain(game, best.move) == best.gain
   }
 
   beetles = game.survey.pond.cells_of(game.team_to_move())
@@ -134,7 +132,7 @@ pub fn best_swim(game: Game) -> Rated? {
     swims.has(move) == (move.kind == :swim and game.allows(move))
   }
 
-  swims.map(move => rate(game, move)).max_by(rated => rated.swing)
+  swims.map(move => rate(game, move)).max_by(rated => rated.gain)
 }
 
 // The best earthworks, and then the best swim if it gains more. Someone who only ever digs is soon
@@ -142,22 +140,22 @@ pub fn best_swim(game: Game) -> Rated? {
 pub fn suggestions(game: Game, most_earthworks: Size) -> List<Rated> {
   spec earthworks = best_earthworks(game, most_earthworks)
   spec is_swim_better = best_swim(game) is some(best)
-    and best.swing > 0
-    and every rated in earthworks { best.swing > rated.swing }
+    and best.gain > 0
+    and every rated in earthworks { best.gain > rated.gain }
   claim result.size == earthworks.size + if is_swim_better { 1 } else { 0 }
   claim result[..earthworks.size] == earthworks
   claim if is_swim_better { result.last() == best_swim(game) }
 
   // Nobody is steered to a move that gains nothing, or left without one that gains the most.
-  claim every rated in result { game.allows(rated.move) and true_swing(game, rated.move) > 0 }
+  claim every rated in result { game.allows(rated.move) and true_gain(game, rated.move) > 0 }
   claim every move: Move {
-    if most_earthworks > 0 and game.allows(move) and true_swing(game, move) > 0 {
-      any rated in result { true_swing(game, move) <= true_swing(game, rated.move) }
+    if most_earthworks > 0 and game.allows(move) and true_gain(game, move) > 0 {
+      any rated in result { true_gain(game, move) <= true_gain(game, rated.move) }
     }
   }
 
   var found = best_earthworks(game, most_earthworks)
-  to_beat = found.first()?.swing else 0
-  if best_swim(game) is some(swim) and swim.swing > to_beat { found.push(swim) }
+  to_beat = found.first()?.gain else 0
+  if best_swim(game) is some(swim) and swim.gain > to_beat { found.push(swim) }
   found
 }

@@ -6,14 +6,14 @@ test "the earthworks are different scoops that gain something, and the first is 
   found = best_earthworks(game, 3)
   scoops = game.legal_moves().filter(move => move.kind == :scoop)
   leads = scoops.map(move => game.after(move).survey.lead(:violet))
-  expect found[0].swing == leads.max()
+  expect found[0].gain == leads.max()
   expect found.all(rated => scoops.has(rated.move))
-  expect found[0].swing >= found[1].swing >= found[2].swing > 0
+  expect found[0].gain >= found[1].gain >= found[2].gain > 0
   expect Set.of(found.flat_map(rated => [rated.move.from, rated.move.to])).size == 6
 }
 
 test "a scoop that gains nothing isn't an earthwork worth listing" {
-  expect best_earthworks(played([]), 100).all(rated => rated.swing > 0)
+  expect best_earthworks(played([]), 100).all(rated => rated.gain > 0)
 }
 
 expect best_earthworks(played(paddling(24)), 3) == []

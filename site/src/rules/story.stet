@@ -31,10 +31,10 @@ pub fn Turn.changes(self) -> List<Cell> {
   @before.changes(@after)
 }
 
-pub fn Turn.swing(self) -> Int {
+pub fn Turn.gain(self) -> Int {
   claim result == @after.lead(@team) - @before.lead(@team)
 
-  @before.swing(@after, @team)
+  @before.gain(@after, @team)
 }
 
 // `moves` has to be a legal game in this pond.
@@ -61,20 +61,20 @@ pub fn best_scoop(told: [Turn]) -> (Int, Turn)? {
     1 <= number <= told.size
       and identical(best, told[number - 1])
       and best.move.kind == :scoop
-      and best.swing() > 0
+      and best.gain() > 0
   }
 
   claim every turn in told {
-    if turn.move.kind == :scoop and turn.swing() > 0 {
-      result is some((_, best)) and turn.swing() <= best.swing()
+    if turn.move.kind == :scoop and turn.gain() > 0 {
+      result is some((_, best)) and turn.gain() <= best.gain()
     }
   }
 
   var best: (Int, Turn)? = none, most = 0
   for index, turn in told {
-    if turn.move.kind == :scoop and turn.swing() > most {
+    if turn.move.kind == :scoop and turn.gain() > most {
       best = (index + 1, turn)
-      most = turn.swing()
+      most = turn.gain()
     }
   }
 

@@ -90,15 +90,15 @@ pub fn Survey.changes(self, later: Survey) -> List<Cell> {
 
 // What the cells that change hands are worth to a team. One that's taken from the other team counts
 // twice, since it's both a loss and a gain, and one that was or becomes neutral counts once.
-pub fn Survey.swing(self, later: Survey, team: Team) -> Int {
+pub fn Survey.gain(self, later: Survey, team: Team) -> Int {
   claim result == later.lead(team) - @lead(team)
 
-  var swing = 0
+  var gain = 0
   for cell in grid.cells {
-    swing += worth(later.owner(cell), team) - worth(@owner(cell), team)
+    gain += worth(later.owner(cell), team) - worth(@owner(cell), team)
   }
 
-  swing
+  gain
 }
 
 pub fn worth(owner: Owner, team: Team) -> Int {

@@ -16,13 +16,13 @@ test "a channel toward the border breaks the tie just beyond it" {
   later = before.after(scoop(60, 74))
   expect later.seconds(:gold, 61) == 3 + 3 + 1 + 3
   expect before.changes(later) == [61]
-  expect before.swing(later, :gold) == 1 and before.swing(later, :violet) == -1
+  expect before.gain(later, :gold) == 1 and before.gain(later, :violet) == -1
 }
 
 test "a bank that's in nobody's way is worth nothing" {
   before = Survey(flat_pond())
   later = before.after(scoop(54, 55))
-  expect before.changes(later) == [] and before.swing(later, :gold) == 0
+  expect before.changes(later) == [] and before.gain(later, :gold) == 0
 }
 
 test "a cell that's taken from the other team counts twice" {
@@ -32,5 +32,5 @@ test "a cell that's taken from the other team counts twice" {
   won_from_nobody = [10, 33, 61, 89, 112]
   made_neutral = [3, 11, 34, 90, 113, 120]
   expect before.changes(later) == (taken[..] + won_from_nobody + made_neutral).sorted()
-  expect before.swing(later, :gold) == 2 * 5 + 5 + 6
+  expect before.gain(later, :gold) == 2 * 5 + 5 + 6
 }

@@ -87,7 +87,7 @@ test "each letter on the pond marks the scoop that has that letter in the list" 
   tab = open_sharp_pond()
   found = search.best_earthworks(first_pond([]), 3)
   expect text_of(tab, ".found b") == "A | B | C"
-  expect tab.texts(css(".found strong")) == found.map(rated => "+{rated.swing}")
+  expect tab.texts(css(".found strong")) == found.map(rated => "+{rated.gain}")
   expect found.map(rated => letter_on(tab, rated.move.from)) == ["A", "B", "C"]
 }
 

@@ -43,7 +43,7 @@ pub view BestScoop() {
     <p>
       if play.best_scoop is some((number, turn)) {
         <button on.click={lookback.visit(number)}>
-          "On turn {number}, {words.news(turn)} That was worth {words.signed(turn.swing())}."
+          "On turn {number}, {words.news(turn)} That was worth {words.signed(turn.gain())}."
         </button>
       } else {
         "No scoop gained anything this time."

@@ -47,7 +47,7 @@ view Suggestion(index: Int, turn: Turn) {
       </small>
     </span>
     " "
-    <strong>{words.signed(turn.swing())}</strong>
+    <strong>{words.signed(turn.gain())}</strong>
   </button>
 }
 
