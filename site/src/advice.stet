@@ -1,4 +1,5 @@
-// The page's own search for small earthworks with large effects.
+// The suggestions that are on offer, with their best replies, and the one that's being considered.
+// rules/search.stet finds them.
 import storage
 import ./judge
 import ./play
@@ -7,7 +8,7 @@ import ./rules/pond { Move }
 import ./rules/search { Rated }
 import ./rules/story { Turn }
 
-const most_earthworks = 3
+const most_scoops = 3
 
 pub const letters = ["A", "B", "C", "D"]
 
@@ -18,7 +19,7 @@ pub live is_wanted = @preference.value
 var considered: (Int, Int)? = none
 
 pub live suggestions: List<Rated> = if @is_wanted and play.can_move {
-  search.suggestions(play.current, most_earthworks)
+  search.suggestions(play.current, most_scoops)
 } else {
   []
 }

@@ -17,7 +17,7 @@ test "each suggestion says what it does, and does what it says" {
   set_time_limit(120s)
   tab = open_pond()
   start = first_pond([])
-  games = search.best_earthworks(start, 3).map(found => start.after(found.move))
+  games = search.suggested_scoops(start, 3).map(found => start.after(found.move))
   outcomes = games.map(game => game.survey)
   for index, after in outcomes {
     ends = games[index].legal_moves().map(reply => games[index].after(reply).survey.lead(:gold))
@@ -107,7 +107,7 @@ test "the forecast is of the move that was last pointed at, by any mix of mouse 
     }
   }
 
-  move = if is_pond_last { swim(65, 64) } else { search.best_earthworks(start, 3)[1].move }
+  move = if is_pond_last { swim(65, 64) } else { search.suggested_scoops(start, 3)[1].move }
   expect text_of(tab, ".prompt") == words.forecast(Turn(start, move))
 }
 

@@ -11,9 +11,10 @@ import ./rules/pond { Move }
 import ./rules/story { Turn }
 import ./setup { Saved, Setup }
 
-pub table Side | letter: Str | title: Str {
-  played       | "P"         | "Played"
-  best         | "B"         | "Best"
+// The two moves that a judged turn compares.
+pub table Candidate | letter: Str | title: Str {
+  played            | "P"         | "Played"
+  best              | "B"         | "Best"
 }
 
 // The played turn that's being looked back at, counted from 1.
@@ -36,7 +37,7 @@ pub live settling =
 var judgments = Map<Saved, Judgment>()
 
 // Which of the turn's two moves is being previewed.
-pub var choice: Side? = none
+pub var choice: Candidate? = none
 
 pub live turn: Turn? = @past_turn.map(number => play.turns[number - 1])
 pub live judged: Judgment? = judgment_of(try @past_turn)
@@ -74,8 +75,8 @@ pub fn visit(number: Int) {
   Window.scroll_into_view("stage")
 }
 
-pub fn toggle(side: Side) {
-  @choice = if @choice == side { none } else { side }
+pub fn toggle(candidate: Candidate) {
+  @choice = if @choice == candidate { none } else { candidate }
 }
 
 // The turns that have been judged, from the first up to one that hasn't.

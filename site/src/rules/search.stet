@@ -57,7 +57,7 @@ spec fn are_in_order_and_apart(list: [Rated]) -> Bool {
 }
 
 // The scoops that gain the most. No two share a cell, so that each is a different idea.
-pub fn best_earthworks(game: Game, most: Size) -> List<Rated> {
+pub fn suggested_scoops(game: Game, most: Size) -> List<Rated> {
   claim every rated in result {
     rated.move.kind == :scoop and game.allows(rated.move) and true_gain(game, rated.move) > 0
   }
@@ -135,26 +135,26 @@ pub fn best_swim(game: Game) -> Rated? {
   swims.map(move => rate(game, move)).max_by(rated => rated.gain)
 }
 
-// The best earthworks, and then the best swim if it gains more. Someone who only ever digs is soon
-// boxed in. With no earthwork to beat, the swim only has to gain something.
-pub fn suggestions(game: Game, most_earthworks: Size) -> List<Rated> {
-  spec earthworks = best_earthworks(game, most_earthworks)
+// The best scoops, and then the best swim if it gains more. Someone who only ever digs is soon
+// boxed in. With no scoop to beat, the swim only has to gain something.
+pub fn suggestions(game: Game, most_scoops: Size) -> List<Rated> {
+  spec scoops = suggested_scoops(game, most_scoops)
   spec is_swim_better = best_swim(game) is some(best)
     and best.gain > 0
-    and every rated in earthworks { best.gain > rated.gain }
-  claim result.size == earthworks.size + if is_swim_better { 1 } else { 0 }
-  claim result[..earthworks.size] == earthworks
+    and every rated in scoops { best.gain > rated.gain }
+  claim result.size == scoops.size + if is_swim_better { 1 } else { 0 }
+  claim result[..scoops.size] == scoops
   claim if is_swim_better { result.last() == best_swim(game) }
 
   // Nobody is steered to a move that gains nothing, or left without one that gains the most.
   claim every rated in result { game.allows(rated.move) and true_gain(game, rated.move) > 0 }
   claim every move: Move {
-    if most_earthworks > 0 and game.allows(move) and true_gain(game, move) > 0 {
+    if most_scoops > 0 and game.allows(move) and true_gain(game, move) > 0 {
       any rated in result { true_gain(game, move) <= true_gain(game, rated.move) }
     }
   }
 
-  var found = best_earthworks(game, most_earthworks)
+  var found = suggested_scoops(game, most_scoops)
   to_beat = found.first()?.gain else 0
   if best_swim(game) is some(swim) and swim.gain > to_beat { found.push(swim) }
   found

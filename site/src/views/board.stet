@@ -2,7 +2,7 @@
 import browser
 import ../advice
 import ../hand
-import ../lookback { Side }
+import ../lookback { Candidate }
 import ../picture/brush { Pen }
 import ../picture/layout { Frame }
 import ../picture/marks { Lettered }
@@ -92,8 +92,8 @@ fn draw_past_marks(pen: Pen, turn: Turn, seconds: F64) {
 // A preview has its move and the reply. Otherwise it's the move that was played, and any better
 // one.
 fn past_moves(turn: Turn) -> List<Lettered> {
-  if lookback.choice is some(side) and lookback.chosen is some(chosen) {
-    mark = lettered(side, chosen.move, turn.team)
+  if lookback.choice is some(candidate) and lookback.chosen is some(chosen) {
+    mark = lettered(candidate, chosen.move, turn.team)
     reply = chosen.reply else return [mark]
     return [
       mark,
@@ -108,9 +108,9 @@ fn past_moves(turn: Turn) -> List<Lettered> {
   }
 }
 
-fn lettered(side: Side, move: Move, team: Team) -> Lettered {
-  color: Text = if side == :best { marks.mint } else { brush.team_color(team) }
-  Lettered { move, letter: side.letter, color }
+fn lettered(candidate: Candidate, move: Move, team: Team) -> Lettered {
+  color: Text = if candidate == :best { marks.mint } else { brush.team_color(team) }
+  Lettered { move, letter: candidate.letter, color }
 }
 
 fn draw_marks(pen: Pen, seconds: F64) {

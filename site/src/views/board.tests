@@ -85,7 +85,7 @@ test "a beetle can climb a bank only once it's walled in, and then all six are t
 test "each letter on the pond marks the scoop that has that letter in the list" {
   set_time_limit(120s)
   tab = open_sharp_pond()
-  found = search.best_earthworks(first_pond([]), 3)
+  found = search.suggested_scoops(first_pond([]), 3)
   expect text_of(tab, ".found b") == "A | B | C"
   expect tab.texts(css(".found strong")) == found.map(rated => "+{rated.gain}")
   expect found.map(rated => letter_on(tab, rated.move.from)) == ["A", "B", "C"]
@@ -103,7 +103,7 @@ test "the tags over a cell give each team's time, and stay upright when the pond
 
 test "each suggestion is marked where its mud is lifted" {
   tab = open_pond()
-  for found in search.best_earthworks(first_pond([]), 3) {
+  for found in search.suggested_scoops(first_pond([]), 3) {
     expect tag_at(tab, found.move.from) == mint
   }
 }
@@ -128,7 +128,7 @@ fn has_arrow(tab: BrowserTab, move: Move, color: Str) -> Bool {
 test "a suggestion's arrow points from the hole to the pile, and stands alone while it's considered" {
   set_time_limit(120s)
   tab = open_sharp_pond()
-  moves = search.best_earthworks(first_pond([]), 3).map(found => found.move)
+  moves = search.suggested_scoops(first_pond([]), 3).map(found => found.move)
   expect moves.map(move => has_arrow(tab, move, mint)) == [true, true, true]
 
   tab.hover(css(".found button:nth-of-type(3)"))

@@ -1,6 +1,6 @@
 // What's shown in place of the game's own controls while a played turn is on show.
 import widgets/dialog
-import ../lookback { Side }
+import ../lookback { Candidate }
 import ../play
 import ../rules/judgment { Weighed }
 import ../rules/pond { Team }
@@ -25,9 +25,9 @@ pub view Comparison(number: Int) {
     <header><h2>"Turn {number}"</h2></header>
     <div class="moves">
       if lookback.judged is some(judged) {
-        <Candidate side={:played} team={judged.team} weighed={judged.played}/>
+        <CandidateButton candidate={:played} team={judged.team} weighed={judged.played}/>
         if judged.missed() > 0 {
-          <Candidate side={:best} team={judged.team} weighed={judged.best}/>
+          <CandidateButton candidate={:best} team={judged.team} weighed={judged.best}/>
         } else {
           <p>"Nothing was better."</p>
         }
@@ -62,16 +62,16 @@ view PlayOn(number: Int) {
   <button class="play-on" on.click={@is_asking = true}>"Play on from here"</button>
 }
 
-view Candidate(side: Side, team: Team, weighed: Weighed) {
+view CandidateButton(candidate: Candidate, team: Team, weighed: Weighed) {
   <button
-    class="{side.name} {team.name}"
-    aria-pressed={lookback.choice == side}
-    on.click={lookback.toggle(side)}
+    class="{candidate.name} {team.name}"
+    aria-pressed={lookback.choice == candidate}
+    on.click={lookback.toggle(candidate)}
   >
-    <b>{side.letter}</b>
+    <b>{candidate.letter}</b>
     " "
     <span>
-      "{side.title}: {weighed.move.kind.name} "
+      "{candidate.title}: {weighed.move.kind.name} "
       <small>"Gain {words.signed(weighed.gain)} · {words.best_reply(weighed)}"</small>
     </span>
     " "

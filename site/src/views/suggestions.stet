@@ -1,4 +1,4 @@
-// The best earthworks, and any better swim. Pointing at one previews it, and pressing it plays it.
+// The best scoops, and any better swim. Pointing at one previews it, and pressing it plays it.
 import ../advice
 import ../play
 import ../rules/story { Turn }
