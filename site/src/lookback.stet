@@ -17,14 +17,14 @@ pub table Candidate | letter: Str | title: Str {
   best              | "B"         | "Best"
 }
 
-// The played turn that's being looked back at, counted from 1.
+// The number of the played turn that's being looked back at.
 pub var past_turn: Int? = none
 
 pub live is_on: Bool = @past_turn is not none
 
 // The position that the page shows. Looking back, it's the one just before that turn's move.
 pub live position: Game = if @past_turn is some(number) {
-  play.saved_after(number - 1).resume()
+  play.saved_before(number).resume()
 } else {
   play.current
 }
@@ -91,12 +91,16 @@ fn judged_in_a_row() -> List<Judgment> {
   found
 }
 
-pub live is_all_judged = @judged_so_far.size == play.current.moves.size
+pub live first_unjudged: Int? = if @judged_so_far.size < play.current.moves.size {
+  @judged_so_far.size + 1
+} else {
+  none
+}
 
 // The game up to the end of the turn that's to be judged now. The turn on show comes first.
 live next_to_judge: Saved? = match @past_turn {
   some(number) if @judged is none => play.saved_after(number)
-  _ if play.current.is_frozen() and not @is_all_judged => play.saved_after(@judged_so_far.size + 1)
+  _ if play.current.is_frozen() => play.saved_after(try @first_unjudged)
   else => none
 }
 
@@ -104,8 +108,8 @@ task judge_turns {
   restart on @next_to_judge
 
   game = copy @next_to_judge else return
-  last = game.moves.size - 1
-  found = await judge.judge(play.saved_after(last), game.moves[last])
+  move = game.moves.last() else panic("a played turn has a move")
+  found = await judge.judge(play.saved_before(game.moves.size), move)
   @judgments.retain((known, _) => known.leads_to(play.settings, play.current.moves))
   @judgments[game] = found
 }

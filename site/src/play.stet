@@ -22,7 +22,7 @@ pub live can_move =
   not @current.is_frozen() and is_person(@current.team_to_move()) and not lookback.is_on
 
 // Undo goes back to before a person's last move, and so takes the computer's reply with it.
-live persons_last_turn = @turns.find_last_where(turn => is_person(turn.team))
+live persons_last_turn = @turns.last_where(turn => is_person(turn.team))?.number
 
 pub live can_undo = @persons_last_turn is not none and not lookback.is_on
 
@@ -30,10 +30,12 @@ pub live can_play_on = lookback.turn is some(turn) and is_person(turn.team)
 
 pub fn is_person(team: Team) -> Bool { team == :gold or @settings.rival == :friend }
 
-// The game as it would have been saved after this many turns.
-pub fn saved_after(count: Int) -> Saved {
-  Saved { settings: @settings, moves: @current.moves[..count] }
+// The game as it would have been saved after the turn that has this number.
+pub fn saved_after(number: Int) -> Saved {
+  Saved { settings: @settings, moves: @current.moves[..number] }
 }
+
+pub fn saved_before(number: Int) -> Saved { saved_after(number - 1) }
 
 pub fn start(chosen: Setup) {
   sharing.save_new_game(chosen)
@@ -46,8 +48,8 @@ pub fn make(move: Move) {
 }
 
 pub fn undo() {
-  if @can_undo and @persons_last_turn is some(kept) {
-    save_and_load(saved_after(kept).resume(), :person)
+  if @can_undo and @persons_last_turn is some(number) {
+    save_and_load(saved_before(number).resume(), :person)
   }
 }
 

@@ -134,4 +134,6 @@ pub fn standing(golds_lead: Int) -> Text {
   "{team_name(if golds_lead > 0 { :gold } else { :violet })} leads by {golds_lead.abs()}"
 }
 
-pub fn standing_after(turn: Int, golds_lead: Int) -> Text { "Turn {turn}: {standing(golds_lead)}" }
+pub fn standing_after(number: Int, golds_lead: Int) -> Text {
+  "Turn {number}: {standing(golds_lead)}"
+}

@@ -19,6 +19,9 @@ pub fn Game.team_to_move(self) -> Team {
   if @moves.size % 2 == 0 { :violet } else { :gold }
 }
 
+// The turn that comes next. Turns are always counted from 1, as a player counts them.
+pub fn Game.turn_number(self) -> Int { @moves.size + 1 }
+
 pub fn Game.turns_left(self) -> Int { turn_count - @moves.size }
 
 pub fn Game.is_frozen(self) -> Bool { @turns_left() == 0 }

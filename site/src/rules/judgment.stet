@@ -127,13 +127,14 @@ fn is_refuted(game: Game, rated: Rated, threats: [Move], best: Weighed) -> Bool 
   )
 }
 
-pub data Judgment { team: Team, played: Weighed, best: Weighed }
+// `number` is the turn's.
+pub data Judgment { number: Int, team: Team, played: Weighed, best: Weighed }
 
 pub fn Judgment.missed(self) -> Int { @best.net() - @played.net() }
 
 pub fn Search.judgment_of(self, move: Move) -> Judgment {
   require @moves_left() == 0 and @game.allows(move)
-  claim result.team == @game.team_to_move()
+  claim result.number == @game.moves.size + 1 and result.team == @game.team_to_move()
   claim result.played.move == move and is_true(@game, result.played)
   claim is_best(@game, result.best)
 
@@ -147,12 +148,17 @@ pub fn Search.judgment_of(self, move: Move) -> Judgment {
     }
   }
 
-  Judgment { team: @game.team_to_move(), played: weigh(@game, move), best: @best }
+  Judgment {
+    number: @game.turn_number(),
+    team: @game.team_to_move(),
+    played: weigh(@game, move),
+    best: @best,
+  }
 }
 
 pub fn judge(game: Game, move: Move) -> Judgment {
   require game.allows(move)
-  claim result.team == game.team_to_move()
+  claim result.number == game.moves.size + 1 and result.team == game.team_to_move()
   claim result.played.move == move and is_true(game, result.played)
   claim is_best(game, result.best)
   claim terminates
@@ -163,13 +169,15 @@ pub fn judge(game: Game, move: Move) -> Judgment {
   looking.judgment_of(move)
 }
 
-// The place in the list of the team's turn that missed the most, or the earliest of those that did.
-pub fn costliest(turns: [Judgment], team: Team) -> Size? {
+// The team's turn that missed the most, or the earliest of those that did.
+pub fn costliest(turns: [Judgment], team: Team) -> Judgment? {
   claim (result is none) == every turn in turns { turn.team != team or turn.missed() <= 0 }
   claim if result is some(worst) {
-    worst < turns.size and turns[worst].team == team and every at, turn in turns {
-      if turn.team == team {
-        turn.missed() <= turns[worst].missed() - if at < worst { 1 } else { 0 }
+    worst.team == team and any place in 0..turns.size {
+      turns[place] == worst and every at, turn in turns {
+        if turn.team == team {
+          turn.missed() <= worst.missed() - if at < place { 1 } else { 0 }
+        }
       }
     }
   }
@@ -189,5 +197,5 @@ pub fn costliest(turns: [Judgment], team: Team) -> Size? {
     }
   }
 
-  found
+  turns[try found]
 }

@@ -64,13 +64,14 @@ test "the best move is as good as the best that's found by trying every reply to
   expect moves.map(move => slow_worth(position, move)).max() == (found.best.net(), found.best.gain)
 }
 
-fn missing(team: Team, amount: Int) -> Judgment {
+fn missing(number: Int, team: Team, amount: Int) -> Judgment {
   played = Weighed { move: swim(0, 1), gain: 0, reply: none }
-  Judgment { team, played, best: Weighed { ..played, gain: amount } }
+  Judgment { number, team, played, best: Weighed { ..played, gain: amount } }
 }
 
 test "a team's costliest turn is its own, the earliest if equal, and none if it missed nothing" {
-  turns = [missing(:violet, 0), missing(:gold, 2), missing(:gold, 5), missing(:gold, 5)]
-  expect costliest(turns, :gold) == 2 and costliest(turns, :violet) is none
-  expect costliest(turns + [missing(:violet, 9)], :gold) == 2 and costliest([], :gold) is none
+  turns = [missing(1, :violet, 0), missing(2, :gold, 2), missing(3, :gold, 5), missing(4, :gold, 5)]
+  expect costliest(turns, :gold) == turns[2] and costliest(turns, :violet) is none
+  expect costliest(turns + [missing(5, :violet, 9)], :gold) == turns[2]
+    and costliest([], :gold) is none
 }

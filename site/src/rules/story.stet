@@ -4,10 +4,11 @@ import ./grid { Cell }
 import ./pond { Move, Pond, Team }
 import ./territory { Survey }
 
-pub data Turn { team: Team, move: Move, before: Survey, after: Survey }
+pub data Turn { key number: Int, team: Team, move: Move, before: Survey, after: Survey }
 
 spec fn tells(turn: Turn, game: Game, move: Move) -> Bool {
-  turn.team == game.team_to_move()
+  turn.number == game.moves.size + 1
+    and turn.team == game.team_to_move()
     and turn.move == move
     and game.allows(move)
     and identical(turn.before, game.survey)
@@ -18,7 +19,13 @@ pub fn Turn.new(game: Game, move: Move) -> Turn {
   require game.allows(move)
   claim tells(result, game, move)
 
-  Turn { team: game.team_to_move(), move, before: game.survey, after: game.survey.after(move) }
+  Turn {
+    number: game.turn_number(),
+    team: game.team_to_move(),
+    move,
+    before: game.survey,
+    after: game.survey.after(move),
+  }
 }
 
 pub fn Turn.changes(self) -> List<Cell> {
@@ -55,25 +62,22 @@ pub fn turns(take pond: Pond, moves: [Move]) -> List<Turn> {
   told
 }
 
-// The scoop that gained the most, if any gained at all, with its turn's number, counted from 1.
-pub fn best_scoop(told: [Turn]) -> (Int, Turn)? {
-  claim if result is some((number, best)) {
-    1 <= number <= told.size
-      and identical(best, told[number - 1])
-      and best.move.kind == :scoop
-      and best.gain() > 0
+// The scoop that gained the most, if any gained at all.
+pub fn best_scoop(told: [Turn]) -> Turn? {
+  claim if result is some(best) {
+    (any turn in told { identical(best, turn) }) and best.move.kind == :scoop and best.gain() > 0
   }
 
   claim every turn in told {
     if turn.move.kind == :scoop and turn.gain() > 0 {
-      result is some((_, best)) and turn.gain() <= best.gain()
+      result is some(best) and turn.gain() <= best.gain()
     }
   }
 
-  var best: (Int, Turn)? = none, most = 0
-  for index, turn in told {
+  var best: Turn? = none, most = 0
+  for turn in told {
     if turn.move.kind == :scoop and turn.gain() > most {
-      best = (index + 1, turn)
+      best = turn
       most = turn.gain()
     }
   }

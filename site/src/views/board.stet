@@ -118,7 +118,7 @@ fn draw_marks(pen: Pen, seconds: F64) {
     marks.draw_arrow(pen, last.move, color: brush.team_color(last.team))
   }
 
-  if play.best_scoop is some((_, best)) { marks.draw_suggestion(pen, best.move, "★") }
+  if play.best_scoop is some(best) { marks.draw_suggestion(pen, best.move, "★") }
   if hand.pointed is some(cell) { marks.draw_cursor(pen, cell) }
   if hand.held is some(cell) { marks.draw_held(pen, cell) }
   if (advice.preview else hand.preview) is some(turn) {

@@ -14,24 +14,31 @@ const scale_width = 24
 const full_width = scale_width + turn_count * turn_width + 2
 const numbered_turns = [1, 4, 8, 12, 16, 20, 24]
 
+// A turn's number, and Gold's lead after it.
+data Bar { key number: Int, lead: Int }
+
+fn left_of(number: Int) -> Int { (number - 1) * turn_width }
+
 pub view Chart() {
-  live leads = play.turns.map(turn => turn.after.lead(:gold))
+  live bars = play.turns.map(turn => Bar { number: turn.number, lead: turn.after.lead(:gold) })
 
   // A lead of a few cells shouldn't look like a rout, and the scale ends on a round number.
-  live tallest = max(20, @leads.map(lead => lead.abs()).max() else 0).ceil_div(10) * 10
+  live tallest = max(20, @bars.map(bar => bar.lead.abs()).max() else 0).ceil_div(10) * 10
 
   // The turn that the keys are reading. Undo may have taken it back since they chose it.
-  var chosen: Size? = none
-  live reading: Size? = if @chosen is some(turn) and turn < @leads.size { turn } else { none }
+  var chosen: Int? = none
+  live reading: Bar? = @bars.first_where(bar => bar.number == @chosen)
 
   fn step(move: list_keys.Move) {
-    @chosen = list_keys.item_after(move, @reading, @leads.size, :stop, _ => true)
+    place = @bars.find_where(bar => bar.number == @chosen)
+    next = list_keys.item_after(move, place, @bars.size, :stop, _ => true)
+    @chosen = next.map(at => @bars[at].number)
   }
 
   fn use_key(event: KeyEvent) {
     if event.alt or event.ctrl or event.meta { return }
     if event.key is "Enter" | " " {
-      if @reading is some(turn) { press(turn) }
+      if @reading is some(bar) { press(bar.number) }
     } else {
       step(list_keys.move_for(event.key, :row) else return)
     }
@@ -42,25 +49,25 @@ pub view Chart() {
   // A bar can be too short to press, so its whole column takes the press.
   fn use_click(event: PointerEvent) {
     x = event.x / event.width * F64(full_width) - F64(scale_width)
-    turn = (x / F64(turn_width)).floor().to_int() else return
-    if 0 <= turn < @leads.size { press(turn) }
+    place = (x / F64(turn_width)).floor().to_int() else return
+    press(@bars.get(place)?.number else return)
   }
 
   fn start_reading() {
-    if lookback.past_turn is some(number) { @chosen = number - 1 } else { step(:last) }
+    if lookback.is_on { @chosen = lookback.past_turn } else { step(:last) }
   }
 
-  fn press(turn: Size) {
-    @chosen = turn
-    lookback.visit(turn + 1)
+  fn press(number: Int) {
+    @chosen = number
+    lookback.visit(number)
   }
 
   <section class="chart">
     <header>
       <h2>"Turn by turn"</h2>
       <small aria-live={if @reading is none { "off" } else { "polite" }}>
-        if @reading is some(turn) {
-          {words.standing_after(turn + 1, @leads[turn])}
+        if @reading is some(bar) {
+          {words.standing_after(bar.number, bar.lead)}
         } else {
           {words.standing(play.current.survey.lead(:gold))}
         }
@@ -77,11 +84,11 @@ pub view Chart() {
         on.keydown={use_key(event)}
         on.blur={@chosen = none}
       >
-        for turn in 0..@leads.size {
+        for bar in @bars {
           <path
             class="column"
-            class.on-show={lookback.past_turn == turn + 1}
-            d="M {turn * turn_width} {-half_height} h {turn_width} V {half_height} h {-turn_width} z"
+            class.on-show={lookback.past_turn == bar.number}
+            d="M {left_of(bar.number)} {-half_height} h {turn_width} V {half_height} h {-turn_width} z"
           />
         }
         <g class="scale">
@@ -93,28 +100,29 @@ pub view Chart() {
         </g>
         <g class="numbers">
           for number in numbered_turns {
-            <text x={number * turn_width - turn_width / 2} y={half_height + 9.0}>"{number}"</text>
+            <text x={left_of(number) + turn_width / 2} y={half_height + 9.0}>"{number}"</text>
           }
         </g>
-        for turn in 0..turn_count {
+        for number in 1..=turn_count {
           <line
-            x1={turn * turn_width + 1}
-            x2={(turn + 1) * turn_width - 1}
-            class.reading={@reading == turn}
+            x1={left_of(number) + 1}
+            x2={left_of(number) + turn_width - 1}
+            class.reading={@reading?.number == number}
           />
         }
-        for turn, lead in @leads key turn {
+        for bar in @bars {
+          Bar { number, lead } = bar
           height = half_height * F64(lead.abs()) / F64(@tallest)
           <rect
             class={if lead > 0 { "gold" } else { "violet" }}
-            class.reading={@reading == turn}
-            x={turn * turn_width + 1}
+            class.reading={@reading?.number == number}
+            x={left_of(number) + 1}
             y={if lead > 0 { -height } else { 0.0 }}
             width={turn_width - 2}
             height={height}
             rx="1.5"
           >
-            <title>{words.standing_after(turn + 1, lead)}</title>
+            <title>{words.standing_after(number, lead)}</title>
           </rect>
         }
       </svg>

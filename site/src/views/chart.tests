@@ -112,3 +112,16 @@ test "pressing the top of a bar that reaches the top of the chart looks back at 
   look_back_at(tab, 2)
   expect turn_on_show(tab) == 2 and score(tab) == "64 | 53"
 }
+
+test "pressing the scale, or a turn that's still to come, does nothing" {
+  tab = open_page()
+  resume_pond(tab, paddling(3))
+
+  // These are in the chart's own units, in which turn 1 starts at 0 and each turn is 12 wide.
+  for (x, turn) in [(-2.0, none), (38.0, none), (34.0, some(3)), (2.0, some(1))] {
+    tab.point_at(css(".chart svg"), x, 20.0)
+    tab.pointer_down()
+    tab.pointer_up()
+    expect (x, turn_on_show(tab)) == (x, turn) and tab.count(css(".toast, [role=alert]")) == 0
+  }
+}

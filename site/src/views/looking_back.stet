@@ -41,7 +41,7 @@ pub view Comparison(number: Int) {
 
 view PlayOn(number: Int) {
   var is_asking = false
-  live going = play.current.moves.size - number + 1
+  live going = play.turns.count(turn => turn.number >= number)
 
   // The computer or another tab may move while the question is open, and then it's asked afresh.
   task ask {

@@ -16,21 +16,21 @@ pub view CostliestTurns() {
   <section class="costliest">
     <h2>"The costliest turns"</h2>
     <div class="moves">
-      if lookback.is_all_judged {
-        for team in Team.all { <CostliestTurn team={team}/> }
+      if lookback.first_unjudged is some(number) {
+        <p>"Judging turn {number} of {play.current.moves.size}…"</p>
       } else {
-        <p>"Judging turn {lookback.judged_so_far.size + 1} of {play.current.moves.size}…"</p>
+        for team in Team.all { <CostliestTurn team={team}/> }
       }
     </div>
   </section>
 }
 
 view CostliestTurn(team: Team) {
-  if judgment.costliest(lookback.judged_so_far, team) is some(at) {
-    <button class={team.name} on.click={lookback.visit(at + 1)}>
-      <span>"{words.team_name(team)}: turn {at + 1}"</span>
+  if judgment.costliest(lookback.judged_so_far, team) is some(worst) {
+    <button class={team.name} on.click={lookback.visit(worst.number)}>
+      <span>"{words.team_name(team)}: turn {worst.number}"</span>
       " "
-      <strong>"missed {lookback.judged_so_far[at].missed()}"</strong>
+      <strong>"missed {worst.missed()}"</strong>
     </button>
   } else {
     <p>"{words.team_name(team)} missed nothing."</p>
@@ -41,9 +41,9 @@ pub view BestScoop() {
   <section class="best-scoop">
     <h2>"★ The scoop of the game"</h2>
     <p>
-      if play.best_scoop is some((number, turn)) {
-        <button on.click={lookback.visit(number)}>
-          "On turn {number}, {words.news(turn)} That was worth {words.signed(turn.gain())}."
+      if play.best_scoop is some(turn) {
+        <button on.click={lookback.visit(turn.number)}>
+          "On turn {turn.number}, {words.news(turn)} That was worth {words.signed(turn.gain())}."
         </button>
       } else {
         "No scoop gained anything this time."
