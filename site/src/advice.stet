@@ -1,6 +1,7 @@
 // The suggestions that are on offer, with their best replies, and the one that's being considered.
 // rules/search.stet finds them.
 import storage
+import ./fleeting { Fleeting }
 import ./judge
 import ./play
 import ./rules/judgment { Weighed }
@@ -15,8 +16,8 @@ pub const letters = ["A", "B", "C", "D"]
 live preference = storage.slot("suggestions", true)
 pub live is_wanted = @preference.value
 
-// The one that a person is looking at, as its place in the list and the game's version then.
-var considered: (Int, Int)? = none
+// The one that a person is looking at, as its place in the list.
+var considered: Fleeting<Int>? = none
 
 pub live suggestions: List<Rated> = if @is_wanted and play.can_move {
   search.suggestions(play.current, most_scoops)
@@ -24,30 +25,25 @@ pub live suggestions: List<Rated> = if @is_wanted and play.can_move {
   []
 }
 
-pub live preview: Turn? = match @considered {
-  some((index, version)) if version == play.version =>
-    @suggestions.get(index).map(found => Turn(play.current, found.move))
-  else => none
-}
+pub live preview: Turn? =
+  @suggestions.get(try @considered?.get()).map(found => Turn(play.current, found.move))
 
-// The suggestions that have been weighed so far, each with the game's version then.
-var weighed: List<(Int, Weighed)> = []
+// The suggestions that have been weighed so far.
+var weighed = Fleeting(List<Weighed>())
 
-pub fn weighing_of(move: Move) -> Weighed? {
-  @weighed.first_where(((version, it)) => version == play.version and it.move == move)?.1
-}
+pub fn weighing_of(move: Move) -> Weighed? { @weighed.get()?.first_where(it => it.move == move) }
 
 task weigh_suggestions {
   restart on play.version, @suggestions
 
-  @weighed = []
-  (version, game) = (play.version, play.as_saved)
+  @weighed = Fleeting(List<Weighed>())
+  game = play.as_saved
   for move in @suggestions.map(found => found.move) {
     found = await judge.weigh(game, move)
-    @weighed.push((version, found))
+    @weighed.change(so_far => so_far.push(found))
   }
 }
 
 pub fn set_wanted(wanted: Bool) { @preference.set(wanted) }
 
-pub fn consider(index: Int?) { @considered = index.map(it => (it, play.version)) }
+pub fn consider(index: Int?) { @considered = index.map(it => Fleeting(it)) }

@@ -1,6 +1,7 @@
 // The move that a person is in the middle of making. They pick up a beetle or a scoop of mud, and
 // then put it down, with either two presses or one drag.
 import ./advice
+import ./fleeting { Fleeting }
 import ./play
 import ./rules/grid { Cell }
 import ./rules/pond { Move }
@@ -10,16 +11,15 @@ import ./rules/story { Turn }
 // No real pointer has this id.
 const keyboard = -2
 
-data Choice { cell: Cell, version: Int }
 data Press { pointer: Int, was_held: Cell? }
 
-var choice: Choice? = none
+var choice: Fleeting<Cell>? = none
 var press: Press? = none
 
 pub var pointed: Cell? = none
 
 // The cell that they last chose in this turn, whether or not there was anything to pick up.
-pub live chosen: Cell? = if @choice?.version == play.version { @choice?.cell } else { none }
+pub live chosen: Cell? = @choice?.get()
 pub live options: List<Rated> = @chosen.map(cell => options_from(cell)) else []
 pub live held: Cell? = if @options.is_empty() { none } else { @chosen }
 pub live inspected: Cell? = @pointed else @chosen
@@ -32,9 +32,7 @@ fn options_from(cell: Cell) -> List<Rated> {
 fn move_to(cell: Cell?) -> Move? { @options.first_where(option => option.move.to == cell)?.move }
 
 fn choose(cell: Cell?) {
-  if play.can_move {
-    @choice = cell.map(it => Choice { cell: it, version: play.version })
-  }
+  if play.can_move { @choice = cell.map(it => Fleeting(it)) }
 }
 
 // The mouse or the focus may have been left on a suggestion, whose preview would hide this cell's.
