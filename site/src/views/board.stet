@@ -9,6 +9,7 @@ import ../picture/marks { Lettered }
 import ../picture/motion { Motion }
 import ../picture/scene
 import ../play
+import ../preview
 import ../rules/grid { Cell }
 import ../rules/pond { Move, Team }
 import ../rules/story { Turn }
@@ -81,7 +82,7 @@ fn animate(canvas: HTMLCanvasElement) {
 }
 
 fn draw_past_marks(pen: Pen, turn: Turn, seconds: F64) {
-  if lookback.preview is some(preview) { marks.draw_changes(pen, preview) }
+  if preview.turn is some(tried) { marks.draw_changes(pen, tried) }
   marks.draw_lettered(pen, past_moves(turn))
   if hand.pointed is some(cell) {
     marks.draw_cursor(pen, cell)
@@ -121,7 +122,7 @@ fn draw_marks(pen: Pen, seconds: F64) {
   if play.best_scoop is some(best) { marks.draw_suggestion(pen, best.move, "★") }
   if hand.pointed is some(cell) { marks.draw_cursor(pen, cell) }
   if hand.held is some(cell) { marks.draw_held(pen, cell) }
-  if (advice.preview else hand.preview) is some(turn) {
+  if preview.turn is some(turn) {
     marks.draw_changes(pen, turn)
     marks.draw_arrow(pen, turn.move)
   } else if hand.held is none {

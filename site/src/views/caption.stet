@@ -4,6 +4,7 @@ import ../computer
 import ../hand
 import ../lookback
 import ../play
+import ../preview
 import ../words
 
 pub view Caption() {
@@ -23,11 +24,10 @@ fn news() -> Text {
 }
 
 fn prompt() -> Text {
-  if lookback.preview is some(turn) { return words.forecast(turn) }
+  if preview.turn is some(turn) { return words.forecast(turn) }
   if lookback.judged is some(judged) { return words.finding(judged) }
   if lookback.is_on { return words.judging }
   if computer.is_to_move { return "{play.settings.rival.title} is sizing up the mud…" }
-  if (advice.preview else hand.preview) is some(turn) { return words.forecast(turn) }
   if hand.options.first() is some(option) { return words.where_to(option.move.kind) }
   if hand.chosen is some(cell) { return words.refusal(play.current, cell) }
   if play.current.is_frozen() { return "The pond has frozen. {words.verdict(play.current)}." }
