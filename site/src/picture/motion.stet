@@ -11,6 +11,9 @@ import ./layout { Point, center_of }
 const landing_seconds = 0.4
 const ripple_cells_a_second = 7.0
 
+// A beetle has arrived once it's this close, in cells.
+const near_enough = 0.001
+
 pub data Swimmer { at: Point, heading: F64, is_moving: Bool = false }
 
 pub type Motion {
@@ -37,7 +40,7 @@ pub fn Motion.new(game: Game) -> Motion {
   }
 }
 
-pub fn Motion.advance(edit self, game: Game, seconds: F64) {
+pub fn Motion.advance(edit self, game: Game, has_ice: Bool, seconds: F64) {
   if game.moves.size != @moves_seen {
     @splash = if game.moves.size > @moves_seen { game.moves.last() } else { none }
     @age = if @splash is none { landing_seconds } else { 0.0 }
@@ -45,12 +48,24 @@ pub fn Motion.advance(edit self, game: Game, seconds: F64) {
   }
 
   @age += seconds
-  @frost = approach(@frost, frost_of(game), if game.is_frozen() { 0.45 * seconds } else { seconds })
+  frost_speed = if game.is_frozen() { 0.45 } else { 1.0 }
+  @frost = approach(@frost, frost_of(game, has_ice), frost_speed * seconds)
   for cell in grid.cells { @advance_cell(game.survey, cell, seconds) }
   for index, cell in game.survey.pond.beetles { @swimmers[index].swim_to(center_of(cell), seconds) }
 }
 
-pub fn Motion.clear_ice(edit self) { @frost = 0.0 }
+// Shows the game at once, as if its last move were long past.
+pub fn Motion.jump_to(edit self, game: Game, has_ice: Bool) {
+  @moves_seen = game.moves.size
+  @age = F64.infinity()
+  @frost = frost_of(game, has_ice)
+  for cell in grid.cells {
+    @depths[cell] = F64(game.survey.pond.bed[cell])
+    @tides[cell] = tide_of(game.survey, cell)
+  }
+
+  for index, cell in game.survey.pond.beetles { @swimmers[index].jump_to(center_of(cell)) }
+}
 
 fn Motion.advance_cell(edit self, survey: Survey, cell: Cell, seconds: F64) {
   is_awaiting_mud = @splash?.to == cell and @age < landing_seconds
@@ -59,24 +74,39 @@ fn Motion.advance_cell(edit self, survey: Survey, cell: Cell, seconds: F64) {
   }
 
   if center_of(cell).distance_to(@ripple_center()) <= @ripple_radius() {
-    @tides[cell] =
-      approach(@tides[cell], F64(territory.worth(survey.owner(cell), :gold)), 3.5 * seconds)
+    @tides[cell] = approach(@tides[cell], tide_of(survey, cell), 3.5 * seconds)
   }
 }
 
 fn Swimmer.swim_to(edit self, goal: Point, seconds: F64) {
   distance = @at.distance_to(goal)
-  @is_moving = distance > 0.001
+  @is_moving = distance > near_enough
   if not @is_moving { return }
 
-  turn = (@at.angle_to(goal) - @heading + pi).floor_mod(tau) - pi
-  @heading = approach(@heading, @heading + turn, 14.0 * seconds)
+  @heading = approach(@heading, @heading_for(goal), 14.0 * seconds)
   speed = 0.8 + 4.0 * distance
   @at = @at.toward(goal, min(1.0, speed * seconds / distance))
 }
 
+fn Swimmer.jump_to(edit self, goal: Point) {
+  @is_moving = @at.distance_to(goal) > near_enough
+  if not @is_moving { return }
+
+  @heading = @heading_for(goal)
+  @at = goal
+}
+
+// Of the headings that face the goal, this takes the least turning.
+fn Swimmer.heading_for(self, goal: Point) -> F64 {
+  turn = (@at.angle_to(goal) - @heading + pi).floor_mod(tau) - pi
+  @heading + turn
+}
+
+fn tide_of(survey: Survey, cell: Cell) -> F64 { F64(territory.worth(survey.owner(cell), :gold)) }
+
 // Until the last move, the ice keeps to the margin, where it hides nothing.
-fn frost_of(game: Game) -> F64 {
+fn frost_of(game: Game, has_ice: Bool) -> F64 {
+  if not has_ice { return 0.0 }
   if game.is_frozen() { 1.0 } else { 0.07 * F64(game.moves.size) / F64(turn_count) }
 }
 

@@ -1,9 +1,9 @@
-import ../rules/game { played }
-import ../rules/pond { scoop }
+import ../rules/game { paddling, played }
+import ../rules/pond { scoop, swim }
 import ../rules/ponds
 
 fn run(edit motion: Motion, game: Game, frames: Int) {
-  for _ in 0..frames { motion.advance(game, 0.02) }
+  for _ in 0..frames { motion.advance(game, true, 0.02) }
 }
 
 test "a bank rises, and a border moves, only once the mud has landed" {
@@ -32,5 +32,26 @@ test "wherever it's interrupted, the picture ends up as the game is" {
 
   for index, cell in other.survey.pond.beetles {
     expect motion.swimmers[index].at.distance_to(center_of(cell)) <= 0.001
+  }
+}
+
+test "a jump leaves the picture as a minute would, with or without ice" {
+  var jumped = Motion(played([]))
+  run(edit jumped, played([scoop(62, 47)]), each(1, 25, 150))
+  game = each(
+    played([]),
+    played([scoop(62, 47), swim(57, 58)]),
+    played(paddling(24)),
+    Game(ponds.numbered(2)),
+  )
+  has_ice = each(true, false)
+  var waited = copy jumped
+  jumped.jump_to(game, has_ice)
+  waited.advance(game, has_ice, 60.0)
+  expect jumped.has_same_ground(waited) and jumped.flying_mud() is none
+  expect (jumped.frost > 0.0) == (has_ice and not game.moves.is_empty())
+  for index, swimmer in jumped.swimmers {
+    expect swimmer.at.distance_to(waited.swimmers[index].at) < 0.000001
+    expect Swimmer { ..swimmer, at: waited.swimmers[index].at } == waited.swimmers[index]
   }
 }

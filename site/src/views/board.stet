@@ -67,8 +67,13 @@ fn animate(canvas: HTMLCanvasElement) {
 
     // So is a jump to another turn, or its marks would lie over a pond that the game never had.
     is_at_once = is_still or lookback.past_turn != last_turn_shown
-    motion.advance(lookback.position, if is_at_once { 60.0 } else { (now - last_frame) / 1000.0 })
-    if lookback.is_on { motion.clear_ice() }
+    has_ice = not lookback.is_on
+    if is_at_once {
+      motion.jump_to(lookback.position, has_ice)
+    } else {
+      motion.advance(lookback.position, has_ice, (now - last_frame) / 1000.0)
+    }
+
     last_frame = now
     last_turn_shown = lookback.past_turn
     seconds = if is_still { 0.0 } else { now / 1000.0 }
