@@ -1,4 +1,5 @@
-// The page's sentences.
+// The wording that the page works out, and the sentences that the caption and the suggestions
+// choose among. Text that's fixed in its place stays in its view's markup.
 import ./rules/game { Game }
 import ./rules/grid { Cell }
 import ./rules/judgment { Judgment, Weighed }
@@ -6,7 +7,7 @@ import ./rules/mud { Scoops }
 import ./rules/pond { Kind, Team }
 import ./rules/story { Turn }
 import ./rules/territory { Survey }
-import ./setup { Setup }
+import ./setup { Rival, Setup }
 
 pub table team_name(team: Team) -> Str {
   :gold   => "Gold"
@@ -31,6 +32,10 @@ pub fn head_start_lead(settings: Setup) -> Text? {
 pub fn signed(number: Int) -> Text {
   if number > 0 { "+{number}" } else if number < 0 { "−{-number}" } else { "0" }
 }
+
+pub const who_opens = "Violet opens, and Gold has the last word."
+
+pub fn thinking(rival: Rival) -> Text { "{rival.title} is sizing up the mud…" }
 
 pub fn your_turn(team: Team) -> Text {
   "Your turn, {team_name(team)}. Pick a beetle to swim, or one of your cells to dig."
@@ -83,6 +88,11 @@ pub fn changing_hands(turn: Turn) -> Text {
   "{turn.changes().size.with_noun("cell changes", "cells change")} hands"
 }
 
+pub const suggestions_are_off = "You're finding your own."
+pub const suggestions_will_come = "On your turn, the page tries every scoop and lists the best."
+pub const nothing_to_suggest = "No scoop gains anything just now. Try a swim."
+pub const weighing = "Finding the best reply…"
+
 pub fn best_reply(weighed: Weighed) -> Text {
   weighed.reply.map(reply => "Best reply {signed(reply.gain)}") else "No reply"
 }
@@ -128,6 +138,8 @@ pub fn verdict(game: Game) -> Text {
     :playing => "The pond is still open"
   }
 }
+
+pub fn frozen(game: Game) -> Text { "The pond has frozen. {verdict(game)}." }
 
 pub fn standing(golds_lead: Int) -> Text {
   if golds_lead == 0 { return "The teams are level" }

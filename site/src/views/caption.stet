@@ -20,16 +20,16 @@ fn news() -> Text {
       else words.just_before(turn)
   }
 
-  play.turns.last().map(turn => words.news(turn)) else "Violet opens, and Gold has the last word."
+  play.turns.last().map(turn => words.news(turn)) else words.who_opens
 }
 
 fn prompt() -> Text {
   if preview.turn is some(turn) { return words.forecast(turn) }
   if lookback.judged is some(judged) { return words.finding(judged) }
   if lookback.is_on { return words.judging }
-  if computer.is_to_move { return "{play.settings.rival.title} is sizing up the mud…" }
+  if computer.is_to_move { return words.thinking(play.settings.rival) }
   if hand.options.first() is some(option) { return words.where_to(option.move.kind) }
   if hand.chosen is some(cell) { return words.refusal(play.current, cell) }
-  if play.current.is_frozen() { return "The pond has frozen. {words.verdict(play.current)}." }
+  if play.current.is_frozen() { return words.frozen(play.current) }
   words.your_turn(play.current.team_to_move())
 }

@@ -40,10 +40,7 @@ view Suggestion(index: Int, turn: Turn) {
       if turn.move.kind == :swim { "Swim: " }
       "{words.changing_hands(turn)} "
       <small>
-        {
-          advice.weighing_of(turn.move).map(it => words.best_reply(it))
-            else "Finding the best reply…"
-        }
+        {advice.weighing_of(turn.move).map(it => words.best_reply(it)) else words.weighing}
       </small>
     </span>
     " "
@@ -52,10 +49,7 @@ view Suggestion(index: Int, turn: Turn) {
 }
 
 fn why_none() -> Text {
-  if not advice.is_wanted { return "You're finding your own." }
-  if not play.can_move {
-    return "On your turn, the page tries every scoop and lists the best."
-  }
-
-  "No scoop gains anything just now. Try a swim."
+  if not advice.is_wanted { return words.suggestions_are_off }
+  if not play.can_move { return words.suggestions_will_come }
+  words.nothing_to_suggest
 }
