@@ -1,6 +1,6 @@
 // Whose turn it is, what they may do with it, and who has won.
 import ./grid { Cell, cell_count }
-import ./pond { Move, Pond, Team, is_fair_scoop, is_fair_swim }
+import ./pond { Kind, Move, Pond, Team, is_fair_scoop, is_fair_swim }
 import ./territory { Survey }
 
 pub const turn_count = 24
@@ -78,15 +78,11 @@ pub fn Game.after(self, move: Move) -> Game {
   Game { survey: @survey.after(move), moves: copy @moves + [move] }
 }
 
-// The move that a person means by choosing one cell and then another.
-pub fn Game.move_between(self, from: Cell, to: Cell) -> Move {
-  Move { kind: if @survey.pond.beetles.has(from) { :swim } else { :scoop }, from, to }
-}
-
 pub fn Game.moves_from(self, from: Cell) -> List<Move> {
   claim every move: Move { result.has(move) == (move.from == from and @allows(move)) }
   claim result.all_distinct(move => move)
 
+  kind: Kind = if @survey.pond.beetles.has(from) { :swim } else { :scoop }
   ends = @survey.pond.within_reach(from)
   var moves = List<Move>()
   for at, to in ends {
@@ -94,7 +90,7 @@ pub fn Game.moves_from(self, from: Cell) -> List<Move> {
       moves.has(move) == (move.from == from and ends[..at].has(move.to) and @allows(move))
     }
 
-    move = @move_between(from, to)
+    move = Move { kind, from, to }
     if @allows(move) { moves.push(move) }
   }
 

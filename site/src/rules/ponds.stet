@@ -1,6 +1,6 @@
 // The ponds that games start in. A number always gives the same one.
 import random { Rng }
-import ./grid { Cell, Spot, neighbors, opposite, spots }
+import ./grid { Cell, neighbors, opposite, spots }
 import ./mud
 import ./pond { Move, Pond }
 

@@ -1,5 +1,5 @@
 // Who owns each cell, and what a move is worth.
-import ./grid { Cell, cell_count }
+import ./grid { Cell }
 import ./pond { Move, Pond, Team }
 import ./routes { Times, duration, is_cheapest, is_route, is_solution }
 import ./travel
