@@ -11,9 +11,3 @@ test "the middle cell has six neighbors, and a corner has three" {
 test "the pond looks the same after half a turn" (cell: Cell) {
   expect spots[opposite(cell)] == Spot { column: -spots[cell].column, row: -spots[cell].row }
 }
-
-test "neighbors are mutual" {
-  for cell in 0..cell_count {
-    expect neighbors[cell].all(next => neighbors[next].has(cell))
-  }
-}

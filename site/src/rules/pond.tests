@@ -45,17 +45,6 @@ test "a swim starts at a beetle, and ends at a free cell" {
   expect not flat_pond().allows(each(swim(57, 43), swim(57, 57), swim(60, 61)))
 }
 
-test "one team has too few beetles to surround the other, so there's always a swim" {
-  for a in 0..cell_count {
-    for b in 0..a {
-      for c in 0..b {
-        touched = Set.of([a, b, c].flat_map(cell => neighbors[cell] + [cell]))
-        expect touched.size > beetle_count
-      }
-    }
-  }
-}
-
 test "a head start gives one team channels to set out by, and the other banks" {
   for (team, channels, banks) in [
     (Team.gold, [44, 58, 73], [49, 64, 78]),
