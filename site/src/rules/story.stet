@@ -75,7 +75,10 @@ pub fn best_scoop(told: [Turn]) -> Turn? {
   }
 
   var best: Turn? = none, most = 0
-  for turn in told {
+  for at, turn in told {
+    invariant most == if best is some(found) { found.gain() } else { 0 }
+    invariant every seen in told[..at] { seen.move.kind == :swim or seen.gain() <= most }
+
     if turn.move.kind == :scoop and turn.gain() > most {
       best = turn
       most = turn.gain()
