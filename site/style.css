@@ -1,3 +1,18 @@
+/*
+  The page has four layouts, and a window gets just one of them. A rem is usually 16 pixels.
+
+    Width               Up to 32rem tall    Taller
+    under 35.5rem       upright phone       upright phone
+    35.5rem to 36rem    sideways phone      upright phone
+    up to 56rem         sideways phone      tablet
+    wider               sideways phone      laptop
+
+  An upright phone's layout goes up to 36rem. But the narrowest sideways phone that README.md
+  promises is 568 pixels, or 35.5rem, so a short window changes over half a rem sooner.
+
+  The laptop's rules come first, and the other layouts change them. The dialogs come last.
+*/
+
 @import "stet/look";
 
 @palette { color: #2f9c95 }
@@ -12,6 +27,8 @@
   --night: #0d1a17;
   --font-heading: "Iowan Old Style", Palatino, Georgia, serif;
 }
+
+/* ----- A laptop: the notes stand beside the stage ----- */
 
 body { background: var(--night) }
 .game p { margin-block: 0 }
@@ -29,6 +46,7 @@ body { background: var(--night) }
 .masthead p { color: var(--muted-foreground) }
 
 .stage {
+  --caption-height: 4.25rem;
   grid-area: stage;
   display: flex;
   flex-direction: column;
@@ -60,7 +78,7 @@ body { background: var(--night) }
 .shares div { background: var(--team, #3d7486); transition: flex-grow 1s }
 
 /* Its height is fixed, or a longer sentence would resize the pond under the pointer. */
-.caption { display: grid; align-content: center; height: 4.25rem; padding: 0 0.75rem; text-align: center; background: var(--panel) }
+.caption { display: grid; align-content: center; height: var(--caption-height); padding: 0 0.75rem; text-align: center; background: var(--panel) }
 .news { color: var(--muted-foreground) }
 .prompt { font-size: 1rem; font-weight: 600; line-height: 1.25 }
 
@@ -90,18 +108,6 @@ body { background: var(--night) }
 
 .controls button { flex: auto }
 .matchup { color: var(--muted-foreground); font-size: 0.8rem }
-.rivals, .head-start { display: grid; gap: 0.6rem }
-.head-start .row { --gap: 1.5rem }
-:is(.rivals, .head-start) small { display: block; color: var(--muted-foreground) }
-
-/* Only the choices scroll, so the lead, the warning and the buttons stay in sight. The padding leaves room for a focus ring. */
-.new-game[open], .new-game form { display: flex; flex-direction: column; min-height: 0 }
-.choices { display: grid; gap: 1.25rem; min-height: 4rem; margin: -0.25rem; padding: 0.25rem; overflow-y: auto }
-
-.lead { font-weight: 600 }
-
-/* It stays in the page, taking no room, so that a screen reader hears it fill. */
-.lead:empty { position: absolute }
 
 /* It's as tall whatever it holds, or pressing the chart would move the chart. */
 #panel { flex: none; min-height: 14.25rem; outline: none }
@@ -203,23 +209,9 @@ body { background: var(--night) }
 .chart .reading { stroke: white; stroke-width: 2 }
 .chart h2 { white-space: nowrap }
 
-.game .help { width: 38rem; max-width: calc(100vw - 2rem) }
-.game .help p { margin-block: 0.7rem }
-.help h2 { outline: none }
-.help strong { color: var(--mint) }
+/* ----- A sideways phone: the notes stay beside the stage, and everything closes up ----- */
 
-/* On a phone, the dialog closes up so that few of its choices need scrolling to. */
-@media (max-height: 32rem), (max-width: 36rem) {
-  .game .new-game { padding-block: 0.75rem }
-  .new-game h2 { margin-bottom: 0.4rem }
-  .new-game form, .choices { gap: 0.5rem 1.5rem }
-  .rivals, .head-start { gap: 0.25rem }
-  .new-game .alert { padding-block: 0.3rem }
-  .new-game footer { margin: 0; padding: 0; border: 0 }
-}
-
-/* A short window, such as a phone on its side, keeps the notes beside the pond. */
-@media (max-height: 32rem) and (width >= 35.5rem) {
+@media (height <= 32rem) and (width >= 35.5rem) {
   .game { grid-template-columns: minmax(21rem, 1fr) minmax(0, clamp(19rem, 40vw, 21rem)); min-height: 0 }
   .masthead { padding: 0.5rem 0.75rem 0 }
   .masthead h1 { margin: 0; font-size: 1.15rem }
@@ -228,61 +220,68 @@ body { background: var(--night) }
   .controls { position: static }
   .tally { padding: 0.2rem 0.75rem }
   .tally strong { font-size: 1.6rem }
-  .countdown { display: flex; flex-wrap: wrap; justify-content: center; align-items: baseline; column-gap: 0.6rem; line-height: 1.15; white-space: nowrap }
-  .caption { height: 3.25rem }
+  .countdown { line-height: 1.15; white-space: nowrap }
+  .stage { --caption-height: 3.25rem }
   .prompt, .countdown strong { font-size: 0.875rem }
   .steps { flex-wrap: nowrap; padding-block: 0.1rem }
   .steps h2 { font-size: 1rem; line-height: 1.15 }
   .steps .row { flex: none }
   .verdict { margin-block: 0.2rem; padding-block: 0.2rem }
 
-  /* The choices stand side by side here, so that all can be seen at once. */
-  .game .new-game { width: 46rem; max-width: calc(100vw - 2rem) }
-  .choices { grid-template-columns: 1fr 1fr }
-  .rivals { grid-row: span 2 }
+  /* A wide one has room for the countdown and the neutral count on one line. */
+  @media (width >= 52rem) {
+    .countdown { display: flex; flex-wrap: wrap; justify-content: center; align-items: baseline; column-gap: 0.6rem }
+  }
 
-  /* The lead stands beside the buttons, and so takes no room from the choices. */
-  .new-game form { display: grid; grid-template: minmax(4rem, 1fr) / 1fr auto }
-  .choices, .new-game .alert { grid-column: 1 / -1 }
-  .lead { order: 1; align-self: center; line-height: 1.25 }
-  .new-game footer { order: 2; grid-column: 2 }
+  /* In a narrow one, the words and the notes close up further, to leave the pond its room. */
+  @media (width < 52rem) {
+    .tally { gap: 0.15rem; padding-inline: 0.3rem }
+    .tally strong { font-size: 1.25rem }
+    .tally span { padding: 0.1rem 0.35rem }
+    .tally span, .countdown :is(strong, small), .steps h2 { font-size: 0.75rem }
+    .stage { --caption-height: 3.5rem; --verdict-lift: 0.25rem }
+    .caption { padding-inline: 0.4rem }
+    .news, .prompt { line-height: 1.1 }
+    .prompt, .steps button { font-size: 0.8125rem }
+    .steps { column-gap: 0.4rem; padding-inline: 0.4rem }
+    .steps button { padding-inline: 0.5rem }
+
+    .masthead, .notes { padding-inline: 0.4rem }
+    .masthead h1, .notes h2 { font-size: 0.95rem }
+    #panel { min-height: 15rem }
+    .chart header { display: block }
+    :is(.found, .moves) button { gap: 0.4rem; padding-inline: 0.4rem; font-size: 0.8125rem; line-height: 1.1; white-space: normal }
+    :is(.found, .moves) strong { flex: none; font-size: 0.875rem }
+    :is(.found, .moves) small { font-size: 0.75rem }
+  }
+
+  /* At a real phone's height, the canvas stays wider than it's tall, so that the pond lies wide. */
+  @media (height <= 27rem) {
+    #pond { max-height: 50vw; margin-block: auto }
+  }
+
+  /* In the shortest, the verdict has no room of its own. The prompt says the same, so just its button
+     shows. It lies over the end of the caption, and a little high if that's a narrow one's. */
+  @media (height <= 21rem) {
+    .verdict {
+      position: relative;
+      align-self: end;
+      height: var(--caption-height);
+      margin: 0 0.4rem calc(-1 * var(--caption-height));
+      padding: 0 0 var(--verdict-lift, 0);
+      border: 0;
+      background: none;
+      box-shadow: none;
+    }
+
+    .verdict h2 { display: none }
+    .verdict + .caption { padding-right: 7.5rem }
+  }
 }
 
-/* In a narrower one, the words and the notes close up to leave the pond its room. */
-@media (max-height: 32rem) and (35.5rem <= width < 52rem) {
-  .tally { gap: 0.15rem; padding-inline: 0.3rem }
-  .tally strong { font-size: 1.25rem }
-  .tally span { padding: 0.1rem 0.35rem }
-  .countdown { display: grid }
-  .tally span, .countdown :is(strong, small), .steps h2 { font-size: 0.75rem }
-  .caption { height: 3.5rem; padding-inline: 0.4rem }
-  .news, .prompt { line-height: 1.1 }
-  .prompt, .steps button { font-size: 0.8125rem }
-  .steps { column-gap: 0.4rem; padding-inline: 0.4rem }
-  .steps button { padding-inline: 0.5rem }
+/* ----- A tablet or an upright phone: the notes go below the stage ----- */
 
-  .masthead, .notes { padding-inline: 0.4rem }
-  .masthead h1, .notes h2 { font-size: 0.95rem }
-  #panel { min-height: 15rem }
-  .chart header { display: block }
-  :is(.found, .moves) button { gap: 0.4rem; padding-inline: 0.4rem; font-size: 0.8125rem; line-height: 1.1; white-space: normal }
-  :is(.found, .moves) strong { flex: none; font-size: 0.875rem }
-  :is(.found, .moves) small { font-size: 0.75rem }
-}
-
-/* On a phone the canvas stays wider than it's tall, so that the pond lies wide. */
-@media (max-height: 27rem) and (width >= 35.5rem) {
-  #pond { max-height: 50vw; margin-block: auto }
-}
-
-/* Here the verdict has no room of its own. The prompt says the same, so just its button stands beside that. */
-@media (max-height: 21rem) and (width >= 35.5rem) {
-  .verdict { position: relative; align-self: end; height: 3.25rem; margin: 0 0.4rem -3.25rem; padding: 0; border: 0; background: none; box-shadow: none }
-  .verdict h2 { display: none }
-  .verdict + .caption { padding-right: 7.5rem }
-}
-
-@media (max-width: 56rem) and (height > 32rem), (width < 35.5rem) {
+@media (height > 32rem) and (width <= 56rem), (width < 35.5rem) {
   .game { grid-template: "masthead" "stage" "notes" 1fr / minmax(0, 1fr); height: auto; min-height: 100dvh }
   .notes { padding: 0 1rem 1.5rem }
   .controls { position: static; order: -1; margin: 0 }
@@ -291,32 +290,78 @@ body { background: var(--night) }
 
   /* The page scrolls here, and the pond fills most of it, so a swipe up or down has to scroll. */
   #pond { flex: none; height: min(66vw, 85svh); touch-action: pan-y pinch-zoom }
+
+  /* Of those, this is the upright phone. */
+  @media (width <= 36rem) {
+    /* The title and the stage share the first screen, and the notes hang below it. */
+    .game {
+      grid-template-rows: auto minmax(min-content, 1fr) 0;
+      height: min(100svh, 150vw + 12rem);
+      min-height: 0;
+    }
+
+    .notes { align-self: start; background: var(--panel) }
+
+    /* The canvas is taller than it's wide here, so the picture stands the pond on end. */
+    #pond { flex: 1 1 0; height: auto; min-height: 101vw }
+
+    /* Looking back, the title makes way for the two moves, so that a preview can be seen. */
+    .looking-back { height: min(100svh - 6.25rem, 150vw + 12rem) }
+    .looking-back .masthead, .comparison header { display: none }
+    .looking-back #panel { order: -2; min-height: 0 }
+    .comparison .moves { grid-template-rows: repeat(2, 2.75rem) }
+
+    .steps { padding-block: 0.3rem }
+    .steps h2 { width: 100%; font-size: 1rem; text-align: center }
+    .tally { gap: 0.25rem; padding: 0.4rem 0.6rem }
+    .tally strong { font-size: 1.7rem }
+    .tally span { padding: 0.1rem 0.45rem; font-size: 0.75rem }
+    .countdown > *, .news { font-size: 0.75rem }
+    .prompt { font-size: 0.875rem }
+  }
 }
 
-@media (max-width: 36rem) and (height > 32rem), (width < 35.5rem) {
-  /* The title and the stage share the first screen, and the notes hang below it. */
-  .game {
-    grid-template-rows: auto minmax(min-content, 1fr) 0;
-    height: min(100svh, 150vw + 12rem);
-    min-height: 0;
+/* ----- The rules dialog ----- */
+
+.game .help { width: 38rem; max-width: calc(100vw - 2rem) }
+.game .help p { margin-block: 0.7rem }
+.help h2 { outline: none }
+.help strong { color: var(--mint) }
+
+/* ----- The new-game dialog ----- */
+
+.rivals, .head-start { display: grid; gap: 0.6rem }
+.head-start .row { --gap: 1.5rem }
+:is(.rivals, .head-start) small { display: block; color: var(--muted-foreground) }
+
+/* Only the choices scroll, so the lead, the warning and the buttons stay in sight. The padding leaves room for a focus ring. */
+.new-game[open], .new-game form { display: flex; flex-direction: column; min-height: 0 }
+.choices { display: grid; gap: 1.25rem; min-height: 4rem; margin: -0.25rem; padding: 0.25rem; overflow-y: auto }
+
+.lead { font-weight: 600 }
+
+/* It stays in the page, taking no room, so that a screen reader hears it fill. */
+.lead:empty { position: absolute }
+
+/* On a phone, held either way, it closes up so that few of its choices need scrolling to. */
+@media (height <= 32rem), (width <= 36rem) {
+  .game .new-game { padding-block: 0.75rem }
+  .new-game h2 { margin-bottom: 0.4rem }
+  .new-game form, .choices { gap: 0.5rem 1.5rem }
+  .rivals, .head-start { gap: 0.25rem }
+  .new-game .alert { padding-block: 0.3rem }
+  .new-game footer { margin: 0; padding: 0; border: 0 }
+
+  /* On a sideways phone the choices stand side by side, so that all can be seen at once. */
+  @media (height <= 32rem) and (width >= 35.5rem) {
+    .game .new-game { width: 46rem; max-width: calc(100vw - 2rem) }
+    .choices { grid-template-columns: 1fr 1fr }
+    .rivals { grid-row: span 2 }
+
+    /* The lead stands beside the buttons, and so takes no room from the choices. */
+    .new-game form { display: grid; grid-template: minmax(4rem, 1fr) / 1fr auto }
+    .choices, .new-game .alert { grid-column: 1 / -1 }
+    .lead { order: 1; align-self: center; line-height: 1.25 }
+    .new-game footer { order: 2; grid-column: 2 }
   }
-
-  .notes { align-self: start; background: var(--panel) }
-
-  /* The canvas is taller than it's wide here, so the picture stands the pond on end. */
-  #pond { flex: 1 1 0; height: auto; min-height: 101vw }
-
-  /* Looking back, the title makes way for the two moves, so that a preview can be seen. */
-  .looking-back { height: min(100svh - 6.25rem, 150vw + 12rem) }
-  .looking-back .masthead, .comparison header { display: none }
-  .looking-back #panel { order: -2; min-height: 0 }
-  .comparison .moves { grid-template-rows: repeat(2, 2.75rem) }
-
-  .steps { padding-block: 0.3rem }
-  .steps h2 { width: 100%; font-size: 1rem; text-align: center }
-  .tally { gap: 0.25rem; padding: 0.4rem 0.6rem }
-  .tally strong { font-size: 1.7rem }
-  .tally span { padding: 0.1rem 0.45rem; font-size: 0.75rem }
-  .countdown > *, .news { font-size: 0.75rem }
-  .prompt { font-size: 0.875rem }
 }
