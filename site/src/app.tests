@@ -1,14 +1,31 @@
-import test_tabs { BrowserTab, css }
+import test_tabs { BrowserTab, css, wait }
 import ./helpers {
   canvas, click_cells, expect_shows, open_page, open_pond, point_at_cell, resume_pond, save_unheard,
   score, text_of, turns_left,
 }
+import ./reading { letter_on }
 import ./rules/game { paddling }
 import ./rules/ponds
 import ./rules/territory { Survey }
 import ./setup { Saved, Setup }
 
 with test_tabs
+
+test "a first visit goes as README.md's example says" {
+  set_time_limit(120s)
+  tab = open_page()
+  tab.resize(1280, 800, pixel_ratio: 2.0)
+  wait(2s)
+  expect score(tab) == "51 | 68" and letter_on(tab, 87) == "A"
+  tab.hover(css(".found button:first-of-type"))
+  expect text_of(tab, ".prompt") == "With this scoop: Gold 51 → 59, Violet 68 → 59."
+  click_cells(tab, [87, 73])
+  expect score(tab) == "59 | 59"
+  wait(2s)
+  expect text_of(tab, ".news").starts_with("Violet swam") and score(tab) == "51 | 68"
+  tab.click("Undo")
+  expect turns_left(tab) == 23
+}
 
 test "the picture and the score show the pond as it is" {
   set_time_limit(120s)
