@@ -1,5 +1,4 @@
 // The two lines under the pond: what just happened, and what to do next.
-import ../advice
 import ../computer
 import ../hand
 import ../lookback

@@ -1,7 +1,6 @@
 // What each depth of mud costs, and how the race goes to the cell that's pointed at.
 import ../hand
 import ../lookback
-import ../play
 import ../rules/mud
 import ../words
 

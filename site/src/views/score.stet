@@ -1,6 +1,5 @@
 // How much each team holds, and how long is left.
 import ../lookback
-import ../play
 import ../rules/pond { Team }
 import ../words
 
